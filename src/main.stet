@@ -1,0 +1,34 @@
+// The command: it reads a shape from a file or standard input, and prints what it finds.
+import cli
+import io
+import system
+import ./outlines
+
+// Reads right-angled outlines, one on each line, such as: 0,0 4,0 4,3 0,3
+data Options { file: cli.FileOrDash? }
+
+Options is cli.Cli { file as "FILE" }
+
+const exit_refused: u8 = 1
+const exit_unreadable: u8 = 2
+const exit_output_lost: u8 = 3
+
+fn read_input(file: cli.FileOrDash?) -> List<u8> { io.reader_or_stdin(file?.path()).read_all() }
+
+fn answer(input: [u8]) -> Text { "edges: {outlines.read_edges(input).size}\n" }
+
+// Prints the message on standard error, with any control characters escaped, and returns the code.
+fn complain(exit_code: u8, message: Str) -> u8 {
+  io.report(exit_code, "rectangles: {system.unquoted_line(message)}")
+}
+
+fn main() -> u8 {
+  options = cli.read<Options>("rectangles") catch e { return cli.report(e) }
+  input = read_input(options.file) catch e { return complain(exit_unreadable, "{e}") }
+  output = answer(input) catch e { return complain(exit_refused, "{e}") }
+  io.with_stdout(print => print(output)) catch e {
+    return complain(exit_output_lost, "the output is incomplete: {e}")
+  }
+
+  0
+}

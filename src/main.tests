@@ -1,0 +1,45 @@
+// These tests run the real main on a simulated machine.
+import server/scenarios { CommandResult, run_command, start_command }
+
+const tee = "0,0 3,0 3,1 2,1 2,3 1,3 1,1 0,1\n"
+
+fn with_tool(scene: fn()) {
+  scenarios.run(main, autostart: false, files: [("tee", tee)], scene)
+}
+
+fn refusal(message: Str) -> CommandResult {
+  CommandResult { exit_code: 1, stderr: "rectangles: {message}\n" }
+}
+
+test "reads a file or standard input" with scenarios {
+  expected = CommandResult { stdout: "edges: 8\n" }
+  with_tool(() => {
+    expect run_command("tee") == expected
+    expect run_command("", input: tee) == expected
+    expect run_command("-", input: tee) == expected
+  })
+}
+
+test "a bad shape exits with 1, and prints only the reason" with scenarios {
+  with_tool(() => {
+    expect run_command("", input: "{tee}5,5 6,5")
+      == refusal("line 2: an outline needs at least four corners")
+  })
+}
+
+test "a missing file or a wrong option exits with 2" with scenarios {
+  with_tool(() => {
+    expect run_command("x")
+      == CommandResult { exit_code: 2, stderr: "rectangles: \"x\": no such file or folder\n" }
+    expect run_command("tee --fast").exit_code == 2
+    expect run_command("--help").stdout.contains("usage")
+  })
+}
+
+test "a reader that goes away ends the tool with 141" with scenarios {
+  with_tool(() => {
+    process = start_command("tee")
+    process.close_output()
+    expect process.wait_for_exit(1m) == 141
+  })
+}

@@ -1,0 +1,58 @@
+// Reads outlines from text. Each line is one closed outline, such as `0,0 4,0 4,3 0,3`.
+import ./geometry { Edge, Point }
+
+const byte_order_mark = "\u{feff}"
+
+pub data BadLine { line: Int, problem: Problem }
+
+pub type Problem = not_a_point(Text) | slanted(Point, Point) | too_few_corners
+
+pub BadLine is Shown {
+  fn text(self) -> Text {
+    reason = match @problem {
+      :not_a_point(word) =>
+        "expected a point such as 3,-4, in whole numbers that fit in 64 bits, but found '{word}'"
+      :slanted(from, to) => "the edge from {from} to {to} is neither horizontal nor vertical"
+      :too_few_corners => "an outline needs at least four corners"
+    }
+
+    "line {@line}: {reason}"
+  }
+}
+
+// Returns the edges of all the outlines. It fails with the first line that's bad.
+pub fn read_edges(input: [u8]) -> List<Edge> {
+  var edges = List<Edge>(), line = 0
+  for text in (input.strip_prefix(byte_order_mark) else input).split('\n') {
+    line += 1
+    (content, _) = text.cut('#')
+    points = content.words().map(word => {
+      read_point(word) else fail BadLine { line, problem: :not_a_point(word.utf8_lossy()) }
+    })
+
+    if not points.is_empty() { edges.append(edges_around(points, line)) }
+  }
+
+  edges
+}
+
+fn read_point(word: [u8]) -> Point? {
+  (x, rest) = word.cut(',')
+  y = try rest
+  Point { x: try x.to_int(), y: try y.to_int() }
+}
+
+// Joins each point to the next, and the last to the first. A point that's repeated adds no edge, so
+// an outline may end with its first point.
+fn edges_around(points: [Point], line: Int) -> List<Edge> {
+  var edges = List<Edge>()
+  for at, from in points {
+    to = points[(at + 1) % points.size]
+    if from == to { continue }
+    if from.x != to.x and from.y != to.y { fail BadLine { line, problem: :slanted(from, to) } }
+    edges.push(Edge { from, to, line })
+  }
+
+  if edges.size < 4 { fail BadLine { line, problem: :too_few_corners } }
+  edges
+}

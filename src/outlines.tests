@@ -1,0 +1,31 @@
+fn describe(input: [u8]) -> Text {
+  edges = read_edges(input) catch e { return "{e}" }
+  edges.map(edge => "{edge.line}:{edge.from}>{edge.to}").join(" ")
+}
+
+test "an outline is closed for you, and repeated points add nothing" {
+  input = each("0,0 2,0 2,-1 0,-1", "0,0 2,0 2,-1 0,-1 0,0", "0,0 +2,0 2,0 2,-1 0,-1\n")
+  expect describe(input) == "1:0,0>2,0 1:2,0>2,-1 1:2,-1>0,-1 1:0,-1>0,0"
+}
+
+test "comments, blank lines, tabs, CR LF and a byte-order mark are skipped" {
+  expect describe("\u{feff}# a panel\r\n\r\n 0,0\t1,0  1,1 0,1 # 5,5\r\n")
+    == "3:0,0>1,0 3:1,0>1,1 3:1,1>0,1 3:0,1>0,0"
+}
+
+test "a word that isn't a point is refused" {
+  word = each("1", "1,", ",1", "1,2,3", "1.5,2", "a,b", "9223372036854775808,0")
+  expect read_edges("\n0,0 {word}") fails BadLine { line: 2, problem: :not_a_point(_) }
+}
+
+test "a slanted edge is refused, even the one that closes the outline" {
+  expect describe("0,0 2,1 2,2 0,2")
+    == "line 1: the edge from 0,0 to 2,1 is neither horizontal nor vertical"
+  expect describe("0,0 2,0 2,2 1,2")
+    == "line 1: the edge from 1,2 to 0,0 is neither horizontal nor vertical"
+}
+
+test "an outline with fewer than four corners is refused" {
+  input = each("0,0", "0,0 1,0", "0,0 1,0 2,0", "0,0 0,0 0,0 0,0")
+  expect describe(input) == "line 1: an outline needs at least four corners"
+}
