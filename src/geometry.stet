@@ -8,3 +8,10 @@ pub Point is Shown {
 
 // A horizontal or vertical step of an outline. `line` is the outline's line in the input.
 pub data Edge { from: Point, to: Point, line: Int } where (from.x == to.x) != (from.y == to.y)
+
+// All the grid points from `low` to `high`, both included. It may be just a line or a point.
+pub data Block { low: Point, high: Point } where low.x <= high.x, low.y <= high.y
+
+pub fn Block.has(self, point: Point) -> Bool {
+  @low.x <= point.x <= @high.x and @low.y <= point.y <= @high.y
+}
