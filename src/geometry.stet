@@ -15,3 +15,11 @@ pub data Block { low: Point, high: Point } where low.x <= high.x, low.y <= high.
 pub fn Block.has(self, point: Point) -> Bool {
   @low.x <= point.x <= @high.x and @low.y <= point.y <= @high.y
 }
+
+// The smallest block that has both points.
+pub fn Block.spanning(a: Point, b: Point) -> Block {
+  Block {
+    low: Point { x: min(a.x, b.x), y: min(a.y, b.y) },
+    high: Point { x: max(a.x, b.x), y: max(a.y, b.y) },
+  }
+}

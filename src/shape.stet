@@ -1,0 +1,69 @@
+// A shape is a set of closed outlines that never touch. An outline inside another is a hole in it,
+// one inside a hole is an island, and so on.
+import ./geometry { Block, Edge, Point }
+import ./outlines
+import ./overlap
+
+pub type Shape { pub readonly edges: List<Edge> }
+  // No outline touches or crosses itself or another.
+  claim every point: Point { visits(@edges, point) <= 1 }
+
+// How many times a walk around every outline comes to this point. An edge leaves its end to the
+// next edge. Edges on the grid can't meet without sharing a grid point, so no other points matter.
+pub spec fn visits(edges: [Edge], point: Point) -> Int { edges.count(edge => passes(edge, point)) }
+
+spec fn passes(edge: Edge, point: Point) -> Bool {
+  (edge.from.x <= point.x <= edge.to.x or edge.to.x <= point.x <= edge.from.x)
+    and (edge.from.y <= point.y <= edge.to.y or edge.to.y <= point.y <= edge.from.y)
+    and point != edge.to
+}
+
+pub data NoOutline {}
+
+pub NoOutline is Shown {
+  fn text(self) -> Text { "the input has no outline" }
+}
+
+// The outlines on these two lines, which may be the same line, meet at `point`.
+pub data Touch { point: Point, first_line: Int, second_line: Int }
+
+pub Touch is Shown {
+  fn text(self) -> Text {
+    other = if @first_line == @second_line { "itself" } else { "the one on line {@first_line}" }
+    "line {@second_line}: the outline touches {other} at {@point}"
+  }
+}
+
+pub fn Shape.read(input: [u8]) -> Shape {
+  edges = outlines.read_edges(input)
+  if edges.is_empty() { fail NoOutline {} }
+  Shape.of(edges)
+}
+
+fn Shape.of(edges: [Edge]) -> Shape {
+  claim if succeeds { result.edges == edges }
+
+  // Outlines are only refused if they do touch, at the point that's named.
+  claim if fails Touch(touch) { visits(edges, touch.point) >= 2 }
+
+  if overlap.shared_point(edges.map(edge => trail(edge))) is some(point) {
+    touching = edges.filter(edge => trail(edge).has(point))
+    fail Touch { point, first_line: touching[0].line, second_line: touching[1].line }
+  }
+
+  Shape { edges }
+}
+
+// The grid points of an edge, apart from its end.
+fn trail(edge: Edge) -> Block {
+  claim every point: Point { result.has(point) == passes(edge, point) }
+
+  Block.spanning(edge.from, Point {
+    x: one_short(edge.from.x, edge.to.x),
+    y: one_short(edge.from.y, edge.to.y),
+  })
+}
+
+fn one_short(from: Int, to: Int) -> Int {
+  if from < to { to - 1 } else if from > to { to + 1 } else { to }
+}
