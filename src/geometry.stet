@@ -23,3 +23,21 @@ pub fn Block.spanning(a: Point, b: Point) -> Block {
     high: Point { x: max(a.x, b.x), y: max(a.y, b.y) },
   }
 }
+
+// Transposing swaps x and y, so that code for horizontal things can serve for vertical ones.
+pub fn Point.transposed(self) -> Point { Point { x: @y, y: @x } }
+
+pub fn Edge.transposed(self) -> Edge {
+  Edge { from: @from.transposed(), to: @to.transposed(), line: @line }
+}
+
+pub fn Block.transposed(self) -> Block {
+  Block { low: @low.transposed(), high: @high.transposed() }
+}
+
+// A horizontal or vertical cut between two inward corners, as the grid points that it runs through.
+pub type Cut = Block
+
+pub Block is Shown {
+  fn text(self) -> Text { "{@low} {@high}" }
+}

@@ -3,6 +3,7 @@ import cli
 import io
 import system
 import ./shape { Shape }
+import ./survey { Survey }
 
 // Reads right-angled outlines, one on each line, such as: 0,0 4,0 4,3 0,3
 data Options { file: cli.FileOrDash? }
@@ -15,7 +16,9 @@ const exit_output_lost: u8 = 3
 
 fn read_input(file: cli.FileOrDash?) -> List<u8> { io.reader_or_stdin(file?.path()).read_all() }
 
-fn answer(input: [u8]) -> Text { "edges: {Shape.read(input).edges.size}\n" }
+fn answer(input: [u8]) -> Text {
+  "inward corners: {Survey.of(Shape.read(input)).inward_corners}\n"
+}
 
 // Prints the message on standard error, with any control characters escaped, and returns the code.
 fn complain(exit_code: u8, message: Str) -> u8 {

@@ -12,7 +12,7 @@ fn refusal(message: Str) -> CommandResult {
 }
 
 test "reads a file or standard input" with scenarios {
-  expected = CommandResult { stdout: "edges: 8\n" }
+  expected = CommandResult { stdout: "inward corners: 2\n" }
   with_tool(() => {
     expect run_command("tee") == expected
     expect run_command("", input: tee) == expected

@@ -54,6 +54,20 @@ fn Shape.of(edges: [Edge]) -> Shape {
   Shape { edges }
 }
 
+pub fn Shape.transposed(self) -> Shape {
+  edges = @edges.map(edge => edge.transposed())
+  prove every point: Point { visits(edges, point) <= 1 } by {
+    count_same(
+      @edges,
+      edge => passes(edge.transposed(), point),
+      edge => passes(edge, point.transposed()),
+    )
+    prove visits(edges, point) == visits(@edges, point.transposed())
+  }
+
+  Shape { edges }
+}
+
 // The grid points of an edge, apart from its end.
 fn trail(edge: Edge) -> Block {
   claim every point: Point { result.has(point) == passes(edge, point) }

@@ -19,7 +19,7 @@ expect_text() {
 }
 
 echo '0,0 3,0 3,1 2,1 2,3 1,3 1,1 0,1' > in
-echo 'edges: 8' > expected
+echo 'inward corners: 2' > expected
 expect_exit 0 "$PROGRAM" in
 diff expected out
 
