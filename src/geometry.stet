@@ -41,3 +41,10 @@ pub type Cut = Block
 pub Block is Shown {
   fn text(self) -> Text { "{@low} {@high}" }
 }
+
+pub fn Block.meets(self, other: Block) -> Bool {
+  @low.x <= other.high.x
+    and other.low.x <= @high.x
+    and @low.y <= other.high.y
+    and other.low.y <= @high.y
+}

@@ -1,0 +1,22 @@
+import random
+import ./samples
+
+type Side = Int where 1 <= it <= 30
+
+test "a pool hands out just the cuts that a vertical one meets, once each" (seed: u32, side: Side) {
+  var rng = random.new(seed)
+  horizontals = samples.scattered_cuts(edit rng, side)
+  verticals = samples.scattered_cuts(edit rng, side).map(cut => cut.transposed())
+  crossings = Crossings.of(verticals, horizontals)
+  var pool = Pool.of(crossings), left = Set.of(List.filled_by(horizontals.size, i => i))
+  for _ in 0..2 * horizontals.size {
+    vertical = rng.below(verticals.size)
+    match pool.draw(vertical) {
+      some(drawn) => {
+        expect left.has(drawn) and horizontals[drawn].meets(verticals[vertical])
+        _ = left.swap_remove(drawn)
+      }
+      none => expect not left.any(index => horizontals[index].meets(verticals[vertical]))
+    }
+  }
+}
