@@ -48,3 +48,5 @@ pub fn Block.meets(self, other: Block) -> Bool {
     and @low.y <= other.high.y
     and other.low.y <= @high.y
 }
+
+pub data Rectangle { low: Point, high: Point } where low.x < high.x, low.y < high.y

@@ -1,11 +1,13 @@
-// The command: it reads a shape from a file or standard input, and prints what it finds.
+// The command: it reads a shape from a file or standard input, and prints its partition.
 import cli
 import io
 import system
+import ./partition { Partition }
+import ./report
 import ./shape { Shape }
-import ./survey { Survey }
 
-// Reads right-angled outlines, one on each line, such as: 0,0 4,0 4,3 0,3
+// Divides a right-angled shape into the fewest rectangles. Each line of FILE, or of standard input,
+// is an outline such as "0,0 4,0 4,3 0,3". An outline inside another is a hole.
 data Options { file: cli.FileOrDash? }
 
 Options is cli.Cli { file as "FILE" }
@@ -16,9 +18,7 @@ const exit_output_lost: u8 = 3
 
 fn read_input(file: cli.FileOrDash?) -> List<u8> { io.reader_or_stdin(file?.path()).read_all() }
 
-fn answer(input: [u8]) -> Text {
-  "inward corners: {Survey.of(Shape.read(input)).inward_corners}\n"
-}
+fn answer(input: [u8]) -> Text { report.render(Partition.of(Shape.read(input))) }
 
 // Prints the message on standard error, with any control characters escaped, and returns the code.
 fn complain(exit_code: u8, message: Str) -> u8 {

@@ -3,6 +3,21 @@ import server/scenarios { CommandResult, run_command, start_command }
 
 const tee = "0,0 3,0 3,1 2,1 2,3 1,3 1,1 0,1\n"
 
+const tee_report = """
+  rectangle 0,0 3,1
+  rectangle 1,1 2,3
+
+  pieces: 1
+  holes: 0
+  inward corners: 2
+  joining cuts found: 1
+  matched pairs: 0
+  joining cuts made: 1
+  single cuts: 0
+  minimum: 2 = 1 piece + 1 joining cut + 0 single cuts - 0 holes
+
+  """
+
 fn with_tool(scene: fn()) {
   scenarios.run(main, autostart: false, files: [("tee", tee)], scene)
 }
@@ -12,7 +27,7 @@ fn refusal(message: Str) -> CommandResult {
 }
 
 test "reads a file or standard input" with scenarios {
-  expected = CommandResult { stdout: "inward corners: 2\n" }
+  expected = CommandResult { stdout: tee_report }
   with_tool(() => {
     expect run_command("tee") == expected
     expect run_command("", input: tee) == expected

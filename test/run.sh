@@ -19,9 +19,13 @@ expect_text() {
 }
 
 echo '0,0 3,0 3,1 2,1 2,3 1,3 1,1 0,1' > in
-echo 'inward corners: 2' > expected
 expect_exit 0 "$PROGRAM" in
-diff expected out
+expect_text out 'rectangle 1,1 2,3'
+expect_text out 'minimum: 2 ='
+
+echo '0,0 1,0 1,1 2,1 2,2 1,2 1,1 0,1' > pinched
+expect_exit 1 "$PROGRAM" < pinched
+expect_text err 'touches itself at 1,1'
 
 expect_exit 2 "$PROGRAM" missing
 expect_text err 'no such file or folder'
