@@ -1,0 +1,79 @@
+// These tests compare what's printed with the model in tile_maps.tests.
+import random
+import ./shape { Shape, Touch }
+import ./tile_maps { TileMap }
+
+// Writes the outlines in any order, each from any point and in either direction.
+fn write_input(map: TileMap, edit rng: random.Rng) -> Text {
+  var lines = List<Text>()
+  for outline in map.outlines() {
+    start = rng.below(outline.size)
+    var points = outline[start..] + outline[..start]
+    if rng.chance(0.5) { points.reverse() }
+    lines.push(points.map(((x, y)) => "{x},{y}").join(" "))
+  }
+
+  rng.shuffle(edit lines)
+  lines.join("\n")
+}
+
+// Returns the rest of each line that begins with the prefix.
+fn lines_after(output: Str, prefix: Str) -> List<Text> {
+  output.lines().filter(line => line.starts_with(prefix)).map(line => "{line[prefix.size..]}")
+}
+
+fn numbers(text: Str) -> List<Int> {
+  text.replace(",", " ").words().filter_map(word => word.to_int())
+}
+
+fn count_of(output: Str, label: Str) -> Int { numbers(lines_after(output, "{label}: ")[0])[0] }
+
+fn expect_exact_cover(map: TileMap, output: Str) {
+  rectangles = lines_after(output, "rectangle ").map(line => numbers(line))
+  expect rectangles.size == count_of(output, "minimum")
+  for y in -1..=map.height {
+    for x in -1..=map.width {
+      coats = rectangles.count(box => box[0] <= x < box[2] and box[1] <= y < box[3])
+      expect coats == if map.has(x, y) { 1 } else { 0 }
+    }
+  }
+}
+
+fn expect_true_counts(map: TileMap, output: Str) {
+  (made, single) = (count_of(output, "joining cuts made"), count_of(output, "single cuts"))
+  expect count_of(output, "pieces") == map.pieces()
+  expect count_of(output, "holes") == map.holes()
+  expect count_of(output, "inward corners") == map.inward_corners().size
+  expect count_of(output, "joining cuts found") == map.joining_cuts().size
+  expect count_of(output, "matched pairs") == map.joining_cuts().size - made
+  expect 2 * made + single == map.inward_corners().size
+  expect numbers(lines_after(output, "minimum: ")[0])
+    == [map.pieces() + made + single - map.holes(), map.pieces(), made, single, map.holes()]
+}
+
+fn expect_model_agrees(map: TileMap, edit rng: random.Rng) {
+  output = render(Partition.of(Shape.read(write_input(map, edit rng))))
+  expect_exact_cover(map, output)
+  expect_true_counts(map, output)
+  expect count_of(output, "minimum") == map.fewest_rectangles()
+}
+
+test "every 4 by 4 map gets the fewest rectangles, or is refused for touching" {
+  set_time_limit(120s)
+  var rng = random.new(1)
+  for bits in 1..(1 << 16) {
+    map = TileMap.filled_by(4, 4, (x, y) => ((bits >> (4 * y + x)) & 1) == 1)
+    if map.is_pinched() {
+      expect Shape.read(write_input(map, edit rng)) fails Touch { .. }
+    } else {
+      expect_model_agrees(map, edit rng)
+    }
+  }
+}
+
+test "random maps get the fewest rectangles" (seed: u32) {
+  set_time_limit(120s)
+  var rng = random.new(seed)
+  map = TileMap.random(edit rng, rng.between(5, 9), rng.between(5, 14))
+  expect_model_agrees(map, edit rng)
+}
