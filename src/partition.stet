@@ -4,6 +4,7 @@
 // only opens the hole up. A cut that joins two inward corners serves both, so the more of those are
 // made, the fewer rectangles there are. That nothing else can do better is a theorem of Lipski and
 // others (1979), Ohtsuki (1982), and Ferrari, Sankar and Sklansky (1984).
+import ./cover
 import ./geometry { Rectangle }
 import ./matching { Choice }
 import ./shape { Shape }
@@ -19,6 +20,17 @@ pub data Partition {
 }
 
 pub fn Partition.of(shape: Shape) -> Partition {
+  claim cover.covers_exactly(result.rectangles, shape)
+
+  partition = solve(shape)
+  if not cover.is_exact_cover(partition.rectangles, shape) {
+    panic("the rectangles don't cover the shape exactly")
+  }
+
+  partition
+}
+
+fn solve(shape: Shape) -> Partition {
   survey = Survey.of(shape)
   verticals = Survey.of(shape.transposed()).cuts.map(cut => cut.transposed())
   choices = matching.choose_cuts(verticals, survey.cuts)
