@@ -4,8 +4,9 @@
 // only opens the hole up. A cut that joins two inward corners serves both, so the more of those are
 // made, the fewer rectangles there are. That nothing else can do better is a theorem of Lipski and
 // others (1979), Ohtsuki (1982), and Ferrari, Sankar and Sklansky (1984).
+import ./certificate
 import ./cover
-import ./geometry { Rectangle }
+import ./geometry { Cut, Rectangle }
 import ./matching { Choice }
 import ./shape { Shape }
 import ./survey { Survey }
@@ -16,15 +17,29 @@ pub data Partition {
   pieces: Int,
   holes: Int,
   inward_corners: Int,
-  choices: List<Choice>,  // There's one for each joining cut that's made.
+  joining_cuts: List<Cut>,  // These are all that were found.
+  choices: List<Choice>,    // There's one for each joining cut that's made.
 }
 
+// The answer is checked before it's returned, so that a bug can't go unnoticed.
 pub fn Partition.of(shape: Shape) -> Partition {
   claim cover.covers_exactly(result.rectangles, shape)
+  claim certificate.is_largest(result.choices, result.joining_cuts)
+  claim result.rectangles.size
+    == result.inward_corners - result.choices.size + result.pieces - result.holes
 
   partition = solve(shape)
   if not cover.is_exact_cover(partition.rectangles, shape) {
     panic("the rectangles don't cover the shape exactly")
+  }
+
+  if not certificate.proves_largest(partition.choices, partition.joining_cuts) {
+    panic("the matching doesn't show that the most cuts were made")
+  }
+
+  cuts = partition.choices.size + partition.single_cuts()
+  if partition.rectangles.size != partition.pieces + cuts - partition.holes {
+    panic("the counts don't add up to the number of rectangles")
   }
 
   partition
@@ -41,6 +56,7 @@ fn solve(shape: Shape) -> Partition {
     pieces: survey.pieces,
     holes: survey.holes,
     inward_corners: survey.inward_corners,
+    joining_cuts: survey.cuts + verticals,
     choices,
   }
 }

@@ -9,15 +9,14 @@ pub fn render(partition: Partition) -> Text {
 }
 
 fn evidence(partition: Partition) -> Text {
-  made = partition.choices.size
   pairs = partition.choices.count(choice => choice.rival is not none)
   """
     pieces: {partition.pieces}
     holes: {partition.holes}
     inward corners: {partition.inward_corners}
-    joining cuts found: {made + pairs}
+    joining cuts found: {partition.joining_cuts.size}
     matched pairs: {pairs}
-    joining cuts made: {made}
+    joining cuts made: {partition.choices.size}
     single cuts: {partition.single_cuts()}
     minimum: {partition.rectangles.size} = {formula(partition)}
     """

@@ -1,0 +1,40 @@
+import ./geometry { Block }
+
+fn cut(x: Int, y: Int, end_x: Int, end_y: Int) -> Cut {
+  Block { low: Point { x, y }, high: Point { x: end_x, y: end_y } }
+}
+
+// A post that two rails cross, and a cut that's clear of them all.
+const post = cut(1, 0, 1, 3)
+const low_rail = cut(0, 1, 2, 1)
+const high_rail = cut(0, 2, 2, 2)
+const far = cut(5, 0, 5, 1)
+
+fn passes(choices: [(Cut, Cut?)]) -> Bool {
+  proves_largest(choices.map(((made, rival)) => Choice { made, rival }), [
+    post,
+    low_rail,
+    high_rail,
+    far,
+  ])
+}
+
+test "the largest set passes" {
+  expect passes([(low_rail, post), (high_rail, none), (far, none)])
+}
+
+test "a choice that leaves a cut out doesn't pass" {
+  expect not passes([(post, low_rail), (far, none)])
+}
+
+test "a rival that isn't met doesn't pass" {
+  expect not passes([(post, low_rail), (far, high_rail)])
+}
+
+test "cuts that meet don't pass" {
+  expect not passes([(post, low_rail), (high_rail, none), (far, none)])
+}
+
+test "a cut that wasn't found doesn't pass" {
+  expect not passes([(low_rail, post), (high_rail, none), (far, none), (cut(7, 0, 7, 1), none)])
+}
