@@ -50,3 +50,9 @@ pub fn Block.meets(self, other: Block) -> Bool {
 }
 
 pub data Rectangle { low: Point, high: Point } where low.x < high.x, low.y < high.y
+
+pub fn Rectangle.transposed(self) -> Rectangle {
+  Rectangle { low: @low.transposed(), high: @high.transposed() }
+}
+
+pub type Direction = horizontal | vertical

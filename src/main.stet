@@ -2,15 +2,19 @@
 import cli
 import io
 import system
+import ./geometry { Direction }
 import ./partition { Partition }
 import ./report
 import ./shape { Shape }
 
 // Divides a right-angled shape into the fewest rectangles. Each line of FILE, or of standard input,
 // is an outline such as "0,0 4,0 4,3 0,3". An outline inside another is a hole.
-data Options { file: cli.FileOrDash? }
+data Options {
+  file: cli.FileOrDash?,
+  prefer: Direction = :horizontal,  // which way to cut, where that costs no rectangle
+}
 
-Options is cli.Cli { file as "FILE" }
+Options is cli.Cli { file as "FILE", prefer as "--prefer" }
 
 const exit_refused: u8 = 1
 const exit_unreadable: u8 = 2
@@ -18,7 +22,9 @@ const exit_output_lost: u8 = 3
 
 fn read_input(file: cli.FileOrDash?) -> List<u8> { io.reader_or_stdin(file?.path()).read_all() }
 
-fn answer(input: [u8]) -> Text { report.render(Partition.of(Shape.read(input))) }
+fn answer(input: [u8], options: Options) -> Text {
+  report.render(Partition.of(Shape.read(input), options.prefer))
+}
 
 // Prints the message on standard error, with any control characters escaped, and returns the code.
 fn complain(exit_code: u8, message: Str) -> u8 {
@@ -28,7 +34,7 @@ fn complain(exit_code: u8, message: Str) -> u8 {
 fn main() -> u8 {
   options = cli.read<Options>("rectangles") catch e { return cli.report(e) }
   input = read_input(options.file) catch e { return complain(exit_unreadable, "{e}") }
-  output = answer(input) catch e { return complain(exit_refused, "{e}") }
+  output = answer(input, options) catch e { return complain(exit_refused, "{e}") }
   io.with_stdout(print => print(output)) catch e {
     return complain(exit_output_lost, "the output is incomplete: {e}")
   }

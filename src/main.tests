@@ -35,6 +35,16 @@ test "reads a file or standard input" with scenarios {
   })
 }
 
+test "--prefer turns the single cuts" with scenarios {
+  ell = "0,0 2,0 2,1 1,1 1,2 0,2"
+  with_tool(() => {
+    expect run_command("", input: ell).stdout.starts_with("rectangle 0,0 2,1\n")
+    expect run_command("--prefer horizontal", input: ell) == run_command("", input: ell)
+    expect run_command("--prefer vertical", input: ell).stdout.starts_with("rectangle 0,0 1,2\n")
+    expect run_command("--prefer diagonal", input: ell).exit_code == 2
+  })
+}
+
 test "a bad shape exits with 1, and prints only the reason" with scenarios {
   with_tool(() => {
     expect run_command("", input: "{tee}5,5 6,5")

@@ -9,6 +9,10 @@ import ./geometry { Cut }
 // A cut to make, and the cut that it was matched with, which is given up for it.
 pub data Choice { made: Cut, rival: Cut? }
 
+pub fn Choice.transposed(self) -> Choice {
+  Choice { made: @made.transposed(), rival: @rival?.transposed() }
+}
+
 // Only one of the largest sets has as many horizontal cuts as possible, and that's the one chosen.
 // The horizontal cuts have to be in order of y.
 pub fn choose_cuts(verticals: [Cut], horizontals: [Cut]) -> List<Choice> {

@@ -6,7 +6,7 @@
 // others (1979), Ohtsuki (1982), and Ferrari, Sankar and Sklansky (1984).
 import ./certificate
 import ./cover
-import ./geometry { Cut, Rectangle }
+import ./geometry { Cut, Direction, Rectangle }
 import ./matching { Choice }
 import ./shape { Shape }
 import ./survey { Survey }
@@ -21,14 +21,21 @@ pub data Partition {
   choices: List<Choice>,    // There's one for each joining cut that's made.
 }
 
-// The answer is checked before it's returned, so that a bug can't go unnoticed.
-pub fn Partition.of(shape: Shape) -> Partition {
+// Of the largest sets of joining cuts, the one with the most in the preferred direction is made,
+// and all the single cuts run that way. The answer is checked before it's returned, so that a bug
+// can't go unnoticed.
+pub fn Partition.of(shape: Shape, preferred: Direction) -> Partition {
   claim cover.covers_exactly(result.rectangles, shape)
   claim certificate.is_largest(result.choices, result.joining_cuts)
   claim result.rectangles.size
     == result.inward_corners - result.choices.size + result.pieces - result.holes
 
-  partition = solve(shape)
+  var partition = match preferred {
+    :horizontal => solve(shape)
+    :vertical => solve(shape.transposed()).transposed()
+  }
+
+  partition.rectangles.sort_by(rectangle => (rectangle.low.y, rectangle.low.x))
   if not cover.is_exact_cover(partition.rectangles, shape) {
     panic("the rectangles don't cover the shape exactly")
   }
@@ -45,19 +52,28 @@ pub fn Partition.of(shape: Shape) -> Partition {
   partition
 }
 
+// Prefers horizontal cuts.
 fn solve(shape: Shape) -> Partition {
   survey = Survey.of(shape)
   verticals = Survey.of(shape.transposed()).cuts.map(cut => cut.transposed())
   choices = matching.choose_cuts(verticals, survey.cuts)
   made = choices.map(choice => choice.made)
-  rectangles = tiling.tile(survey.ledges, made.filter(cut => cut.low.x == cut.high.x))
   Partition {
-    rectangles: rectangles.sorted_by(rectangle => (rectangle.low.y, rectangle.low.x)),
+    rectangles: tiling.tile(survey.ledges, made.filter(cut => cut.low.x == cut.high.x)),
     pieces: survey.pieces,
     holes: survey.holes,
     inward_corners: survey.inward_corners,
     joining_cuts: survey.cuts + verticals,
     choices,
+  }
+}
+
+fn Partition.transposed(self) -> Partition {
+  Partition {
+    ..self,
+    rectangles: @rectangles.map(rectangle => rectangle.transposed()),
+    joining_cuts: @joining_cuts.map(cut => cut.transposed()),
+    choices: @choices.map(choice => choice.transposed()),
   }
 }
 

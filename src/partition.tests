@@ -1,24 +1,39 @@
-fn rectangles(input: Str) -> Text {
-  Partition.of(Shape.read(input)).rectangles.map(part => "{part.low} {part.high}").join("; ")
+fn rectangles(input: Str, preferred: Direction) -> Text {
+  Partition.of(Shape.read(input), preferred).rectangles
+    .map(part => "{part.low} {part.high}")
+    .join("; ")
 }
 
-test "a rectangle is left whole" { expect rectangles("0,0 4,0 4,3 0,3") == "0,0 4,3" }
+test "a rectangle is left whole" {
+  expect rectangles("0,0 4,0 4,3 0,3", each(Direction.all)) == "0,0 4,3"
+}
 
-test "a lone inward corner gets a single cut" {
-  expect rectangles("0,0 2,0 2,1 1,1 1,2 0,2") == "0,0 2,1; 0,1 1,2"
+test "a lone inward corner gets a single cut, in the preferred direction" {
+  ell = "0,0 2,0 2,1 1,1 1,2 0,2"
+  expect rectangles(ell, :horizontal) == "0,0 2,1; 0,1 1,2"
+  expect rectangles(ell, :vertical) == "0,0 1,2; 1,0 2,1"
+}
+
+test "the preference settles a tie between joining cuts" {
+  cross = "1,0 2,0 2,1 3,1 3,2 2,2 2,3 1,3 1,2 0,2 0,1 1,1"
+  expect rectangles(cross, :horizontal) == "1,0 2,1; 0,1 3,2; 1,2 2,3"
+  expect rectangles(cross, :vertical) == "1,0 2,3; 0,1 1,2; 2,1 3,2"
 }
 
 test "a frame takes four rectangles" {
-  expect rectangles("0,0 3,0 3,3 0,3\n1,1 2,1 2,2 1,2") == "0,0 3,1; 0,1 1,2; 2,1 3,2; 0,2 3,3"
+  expect rectangles("0,0 3,0 3,3 0,3\n1,1 2,1 2,2 1,2", :horizontal)
+    == "0,0 3,1; 0,1 1,2; 2,1 3,2; 0,2 3,3"
 }
 
-test "an H is cut vertically, which saves two rectangles" {
-  expect rectangles("0,0 1,0 1,1 2,1 2,0 3,0 3,3 2,3 2,2 1,2 1,3 0,3")
+test "an H is cut vertically whatever the preference, which saves two rectangles" {
+  expect rectangles("0,0 1,0 1,1 2,1 2,0 3,0 3,3 2,3 2,2 1,2 1,3 0,3", each(Direction.all))
     == "0,0 1,3; 2,0 3,3; 1,1 2,2"
 }
 
 test "coordinates may be as far apart as 64 bits allow" {
   (least, most) = (Int.min_value(), Int.max_value())
-  expect rectangles("{least},{least} {most},{least} {most},0 0,0 0,{most} {least},{most}")
-    == "{least},{least} {most},0; {least},0 0,{most}"
+  expect rectangles(
+    "{least},{least} {most},{least} {most},0 0,0 0,{most} {least},{most}",
+    :horizontal,
+  ) == "{least},{least} {most},0; {least},0 0,{most}"
 }

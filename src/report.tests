@@ -1,5 +1,6 @@
 // These tests compare what's printed with the model in tile_maps.tests.
 import random
+import ./geometry { Direction }
 import ./shape { Shape, Touch }
 import ./tile_maps { TileMap }
 
@@ -15,6 +16,10 @@ fn write_input(map: TileMap, edit rng: random.Rng) -> Text {
 
   rng.shuffle(edit lines)
   lines.join("\n")
+}
+
+fn output_for(input: Str, preferred: Direction) -> Text {
+  render(Partition.of(Shape.read(input), preferred))
 }
 
 // Returns the rest of each line that begins with the prefix.
@@ -52,10 +57,13 @@ fn expect_true_counts(map: TileMap, output: Str) {
 }
 
 fn expect_model_agrees(map: TileMap, edit rng: random.Rng) {
-  output = render(Partition.of(Shape.read(write_input(map, edit rng))))
-  expect_exact_cover(map, output)
-  expect_true_counts(map, output)
-  expect count_of(output, "minimum") == map.fewest_rectangles()
+  fewest = map.fewest_rectangles()
+  for preferred in Direction.all {
+    output = output_for(write_input(map, edit rng), preferred)
+    expect_exact_cover(map, output)
+    expect_true_counts(map, output)
+    expect count_of(output, "minimum") == fewest
+  }
 }
 
 test "every 4 by 4 map gets the fewest rectangles, or is refused for touching" {
@@ -76,4 +84,11 @@ test "random maps get the fewest rectangles" (seed: u32) {
   var rng = random.new(seed)
   map = TileMap.random(edit rng, rng.between(5, 9), rng.between(5, 14))
   expect_model_agrees(map, edit rng)
+}
+
+test "the answer doesn't depend on how the outlines are written" (seed: u32, preferred: Direction) {
+  var rng = random.new(seed)
+  map = TileMap.random(edit rng, 12, 12)
+  first = output_for(write_input(map, edit rng), preferred)
+  expect output_for(write_input(map, edit rng), preferred) == first
 }
