@@ -1,20 +1,20 @@
-// Which horizontal cuts each vertical cut meets. Cuts are known by their indexes.
+// Which cuts of one direction, the targets, each cut of the other direction meets. Those are the
+// sources. Both are known by their indexes.
 //
-// Every vertical cut may meet every horizontal one, so the pairs are never listed. A segment tree
-// over the columns files each horizontal cut in O(log n) slots, and the cuts that a vertical one
-// meets are then O(log n) runs of slots.
+// Every source may meet every target, so the pairs are never listed. A segment tree files each
+// target in O(log n) slots, and the targets that a source meets are then O(log n) runs of slots.
 import ./geometry { Cut }
 
 pub type Crossings {
-  pub readonly vertical_count: Size,
-  pub readonly horizontal_count: Size,
-  slots: List<Size>,      // Each holds a horizontal cut.
-  runs: List<List<Run>>,  // These are for each vertical cut.
+  target_count: Size,
+  slots: List<Size>,      // Each holds a target.
+  runs: List<List<Run>>,  // These are for each source.
 }
 
 data Run { from: Size, to: Size }
 
-pub fn Crossings.of(verticals: [Cut], horizontals: [Cut]) -> Crossings {
+// The vertical cuts are the sources.
+pub fn Crossings.from_verticals(verticals: [Cut], horizontals: [Cut]) -> Crossings {
   require every i in 1..horizontals.size { horizontals[i - 1].low.y <= horizontals[i].low.y }
 
   var columns = verticals.map(cut => cut.low.x).sorted()
@@ -41,7 +41,15 @@ pub fn Crossings.of(verticals: [Cut], horizontals: [Cut]) -> Crossings {
     found
   })
 
-  Crossings { vertical_count: verticals.size, horizontal_count: horizontals.size, slots, runs }
+  Crossings { target_count: horizontals.size, slots, runs }
+}
+
+// The horizontal cuts are the sources. The vertical ones have to be in order of x.
+pub fn Crossings.from_horizontals(horizontals: [Cut], verticals: [Cut]) -> Crossings {
+  Crossings.from_verticals(
+    horizontals.map(cut => cut.transposed()),
+    verticals.map(cut => cut.transposed()),
+  )
 }
 
 // Builds the tree. Column i is the leaf `columns.size + i`, and the parent of node n is n / 2. A
@@ -62,7 +70,7 @@ fn file_by_columns(horizontals: [Cut], columns: [Int]) -> List<List<Size>> {
   nodes
 }
 
-// A supply of the horizontal cuts, which hands each one out just once.
+// A supply of the targets, which hands each one out just once.
 pub type Pool {
   crossings: read Crossings,
   pub readonly is_drawn: List<Bool>,
@@ -72,19 +80,19 @@ pub type Pool {
 pub fn Pool.of(crossings: Crossings) -> Pool {
   Pool {
     crossings,
-    is_drawn: List.filled(crossings.horizontal_count, false),
+    is_drawn: List.filled(crossings.target_count, false),
     skip_to: List.filled_by(crossings.slots.size + 1, slot => Size(slot)),
   }
 }
 
-// Takes out a horizontal cut that meets this vertical one, if there's one left.
-pub fn Pool.draw(edit self, vertical: Size) -> Size? {
-  for run in @crossings.runs[vertical] {
+// Takes out a target that meets the source, if there's one left.
+pub fn Pool.draw(edit self, source: Size) -> Size? {
+  for run in @crossings.runs[source] {
     var slot = first_full(edit @skip_to, run.from)
     while slot < run.to {
       @skip_to[slot] = slot + 1
-      horizontal = @crossings.slots[slot]
-      if not replace(edit @is_drawn[horizontal], true) { return horizontal }
+      target = @crossings.slots[slot]
+      if not replace(edit @is_drawn[target], true) { return target }
       slot = first_full(edit @skip_to, slot)
     }
   }
@@ -101,4 +109,66 @@ fn first_full(edit skip_to: [Size], start: Size) -> Size {
   }
 
   slot
+}
+
+// A rank for each target, which can only go up.
+pub type Ranking {
+  crossings: read Crossings,
+  pub readonly ranks: List<Int>,
+  // Slot i is the leaf `slots.size + i`, and every other node n has the lower of 2n and 2n + 1. A
+  // leaf only catches up with its target's rank when a search comes upon it.
+  tree: List<Ranked>,
+}
+
+data Ranked { rank: Int, slot: Size }
+
+fn lower(a: Ranked, b: Ranked) -> Ranked {
+  if b.rank < a.rank { b } else { a }
+}
+
+pub fn Ranking.of(crossings: Crossings, take ranks: List<Int>) -> Ranking {
+  require ranks.size == crossings.target_count
+
+  var tree = List.filled(crossings.slots.size, Ranked { rank: 0, slot: 0 })
+  for slot, target in crossings.slots { tree.push(Ranked { rank: ranks[target], slot }) }
+  for node in reverse 1..crossings.slots.size {
+    tree[node] = lower(tree[2 * node], tree[2 * node + 1])
+  }
+
+  Ranking { crossings, ranks, tree }
+}
+
+pub fn Ranking.raise(edit self, target: Size) { @ranks[target] += 1 }
+
+// Returns a target of the lowest rank that meets the source, or none if none is below `limit`.
+pub fn Ranking.lowest(edit self, source: Size, limit: Int) -> Size? {
+  loop {
+    var best = Ranked { rank: limit, slot: 0 }
+    for run in @crossings.runs[source] { best = lower(best, @lowest_in(run)) }
+    if best.rank == limit { return none }
+    target = @crossings.slots[best.slot]
+    if best.rank == @ranks[target] { return target }
+    @catch_up(best.slot)
+  }
+}
+
+fn Ranking.lowest_in(self, run: Run) -> Ranked {
+  var from = @crossings.slots.size + run.from, to = @crossings.slots.size + run.to
+  var best = @tree[from]
+  while from < to {
+    if from % 2 == 1 { best = lower(best, @tree[from]) }
+    if to % 2 == 1 { best = lower(best, @tree[to - 1]) }
+    (from, to) = ((from + 1) / 2, to / 2)
+  }
+
+  best
+}
+
+fn Ranking.catch_up(edit self, slot: Size) {
+  var node = @crossings.slots.size + slot
+  @tree[node].rank = @ranks[@crossings.slots[slot]]
+  while node > 1 and @tree[node / 2].slot == slot {
+    node /= 2
+    @tree[node] = lower(@tree[2 * node], @tree[2 * node + 1])
+  }
 }

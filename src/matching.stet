@@ -16,7 +16,7 @@ pub fn Choice.transposed(self) -> Choice {
 // Only one of the largest sets has as many horizontal cuts as possible, and that's the one chosen.
 // The horizontal cuts have to be in order of y.
 pub fn choose_cuts(verticals: [Cut], horizontals: [Cut]) -> List<Choice> {
-  matching = maximum_matching(Crossings.of(verticals, horizontals))
+  matching = maximum_matching(verticals, horizontals)
   var choices = List<Choice>()
   for index, horizontal in horizontals {
     choices.push(match matching.partners[index] {
@@ -42,9 +42,10 @@ data Matching {
 
 // This is Pothen and Fan's algorithm. Each round looks for augmenting paths from all the unmatched
 // vertical cuts, and visits no cut twice, so it takes O(n log n) time.
-fn maximum_matching(crossings: Crossings) -> Matching {
-  var partners: List<Size?> = List.filled(crossings.horizontal_count, none)
-  var unmatched = List.filled_by(crossings.vertical_count, index => Size(index))
+fn maximum_matching(verticals: [Cut], horizontals: [Cut]) -> Matching {
+  crossings = Crossings.from_verticals(verticals, horizontals)
+  var partners: List<Size?> = List.filled(horizontals.size, none)
+  var unmatched = List.filled_by(verticals.size, index => Size(index))
   var free = Pool.of(crossings)
   loop {
     var unvisited = Pool.of(crossings), stuck = List<Size>()
