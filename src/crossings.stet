@@ -73,7 +73,7 @@ fn file_by_columns(horizontals: [Cut], columns: [Int]) -> List<List<Size>> {
 // A supply of the targets, which hands each one out just once.
 pub type Pool {
   crossings: read Crossings,
-  pub readonly is_drawn: List<Bool>,
+  is_drawn: List<Bool>,
   skip_to: List<Size>,  // A slot points to itself until it's emptied, and then to a later one.
 }
 
