@@ -12,6 +12,7 @@ import ./shape { Shape }
 data Options {
   file: cli.FileOrDash?,
   prefer: Direction = :horizontal,  // which way to cut, where that costs no rectangle
+  cuts: Bool,  // also list the joining cuts that are made, and the cuts matched with them
 }
 
 Options is cli.Cli { file as "FILE", prefer as "--prefer" }
@@ -23,7 +24,7 @@ const exit_output_lost: u8 = 3
 fn read_input(file: cli.FileOrDash?) -> List<u8> { io.reader_or_stdin(file?.path()).read_all() }
 
 fn answer(input: [u8], options: Options) -> Text {
-  report.render(Partition.of(Shape.read(input), options.prefer))
+  report.render(Partition.of(Shape.read(input), options.prefer), lists_cuts: options.cuts)
 }
 
 // Prints the message on standard error, with any control characters escaped, and returns the code.

@@ -45,6 +45,17 @@ test "--prefer turns the single cuts" with scenarios {
   })
 }
 
+test "--cuts lists the cuts that are made, and their rivals" with scenarios {
+  bolt = "1,0 2,0 2,1 3,1 3,3 1,3 1,2 0,2 0,1 1,1"
+  with_tool(() => {
+    expect run_command("tee --cuts").stdout == tee_report.replace("pieces", "cut 1,1 2,1\n\npieces")
+    expect run_command("--cuts", input: bolt).stdout
+      .contains("\n\ncut 1,1 2,1 instead of 1,1 1,2\n\n")
+    expect run_command("--cuts --prefer vertical", input: bolt).stdout
+      .contains("\n\ncut 1,1 1,2 instead of 1,1 2,1\n\n")
+  })
+}
+
 test "a bad shape exits with 1, and prints only the reason" with scenarios {
   with_tool(() => {
     expect run_command("", input: "{tee}5,5 6,5")

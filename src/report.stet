@@ -1,10 +1,24 @@
 // Writes a partition as text: its rectangles, and then the counts behind their number.
 import ./partition { Partition }
 
-pub fn render(partition: Partition) -> Text {
+pub fn render(partition: Partition, lists_cuts: Bool = false) -> Text {
   var text = ""
   for rectangle in partition.rectangles { text.add("rectangle {rectangle.low} {rectangle.high}\n") }
+  if lists_cuts and not partition.choices.is_empty() { text.add("\n{cut_list(partition)}") }
   text.add("\n{evidence(partition)}\n")
+  text
+}
+
+// Every joining cut that was found appears once, so a reader can check the matching by hand.
+fn cut_list(partition: Partition) -> Text {
+  var text = ""
+  for choice in partition.choices.sorted_by(choice => (choice.made.low.y, choice.made.low.x)) {
+    match choice.rival {
+      some(rival) => text.add("cut {choice.made} instead of {rival}\n")
+      none => text.add("cut {choice.made}\n")
+    }
+  }
+
   text
 }
 

@@ -19,7 +19,7 @@ fn write_input(map: TileMap, edit rng: random.Rng) -> Text {
 }
 
 fn output_for(input: Str, preferred: Direction) -> Text {
-  render(Partition.of(Shape.read(input), preferred))
+  render(Partition.of(Shape.read(input), preferred), lists_cuts: true)
 }
 
 // Returns the rest of each line that begins with the prefix.
@@ -56,12 +56,20 @@ fn expect_true_counts(map: TileMap, output: Str) {
     == [map.pieces() + made + single - map.holes(), map.pieces(), made, single, map.holes()]
 }
 
+fn expect_every_cut_listed(map: TileMap, output: Str) {
+  choices = lines_after(output, "cut ")
+  listed = choices.flat_map(line => line.split_text(" instead of ").map(cut => "{cut}"))
+  expect listed.sorted() == map.joining_cuts().sorted()
+  expect choices.size == count_of(output, "joining cuts made")
+}
+
 fn expect_model_agrees(map: TileMap, edit rng: random.Rng) {
   fewest = map.fewest_rectangles()
   for preferred in Direction.all {
     output = output_for(write_input(map, edit rng), preferred)
     expect_exact_cover(map, output)
     expect_true_counts(map, output)
+    expect_every_cut_listed(map, output)
     expect count_of(output, "minimum") == fewest
   }
 }
