@@ -37,8 +37,12 @@ fn evidence(partition: Partition) -> Text {
 }
 
 fn formula(partition: Partition) -> Text {
-  pieces = partition.pieces.with_noun("piece", "pieces")
-  joining = partition.choices.size.with_noun("joining cut", "joining cuts")
-  single = partition.single_cuts().with_noun("single cut", "single cuts")
-  "{pieces} + {joining} + {single} - {partition.holes.with_noun("hole", "holes")}"
+  joining = counted(partition.choices.size, "joining cut")
+  single = counted(partition.single_cuts(), "single cut")
+  "{counted(partition.pieces, "piece")} + {joining} + {single} - {counted(partition.holes, "hole")}"
+}
+
+// Unlike `with_noun`, this puts no commas in the number, since a comma marks a point.
+fn counted(count: Int, noun: Str) -> Text {
+  if count == 1 { "1 {noun}" } else { "{count} {noun}s" }
 }

@@ -1,0 +1,61 @@
+#!/bin/sh
+# Runs large shapes through the built program, $PROGRAM, with both preferences.
+set -eu
+
+# Expects the same number of rectangles either way, with this total area. Leaves the output in out.
+expect_area() {
+  "$PROGRAM" --prefer vertical "$1" > vertical
+  "$PROGRAM" --cuts "$1" > out
+  [ "$(tail -n 1 vertical)" = "$(tail -n 1 out)" ] || { echo "$1: the counts differ"; exit 1; }
+  for file in vertical out; do
+    area=$(awk -F '[ ,]' '/^rectangle/ { sum += ($4 - $2) * ($5 - $3) } END { printf "%.0f", sum }' $file)
+    [ "$area" = "$2" ] || { echo "$1: expected an area of $2, but got $area"; exit 1; }
+  done
+}
+
+expect_line() { grep -qxF -- "$1" out || { echo "expected '$1', but got: $(tail -n 8 out)"; exit 1; }; }
+
+# A square with n teeth on each side, in one line of a million points. Each tooth can be cut off.
+awk -v n=62500 'BEGIN {
+  m = 2 * n + 1
+  printf "0,0"
+  for (i = 1; i < m; i += 2) printf " %d,0 %d,-1 %d,-1 %d,0", i, i, i + 1, i + 1
+  printf " %d,0", m
+  for (i = 1; i < m; i += 2) printf " %d,%d %d,%d %d,%d %d,%d", m, i, m + 1, i, m + 1, i + 1, m, i + 1
+  printf " %d,%d", m, m
+  for (i = m - 1; i > 0; i -= 2) printf " %d,%d %d,%d %d,%d %d,%d", i, m, i, m + 1, i - 1, m + 1, i - 1, m
+  printf " 0,%d", m
+  for (i = m - 1; i > 0; i -= 2) printf " 0,%d -1,%d -1,%d 0,%d", i, i, i - 1, i - 1
+}' > comb
+expect_area comb $((125001 * 125001 + 250000))
+expect_line 'minimum: 250001 = 1 piece + 250000 joining cuts + 0 single cuts - 0 holes'
+
+# A diamond with n steps on each side, whose cuts cross more than a billion times. Each of its 2n + 1
+# rows needs a rectangle.
+awk -v n=25000 'BEGIN {
+  for (turn = 0; turn < 4; turn++) {
+    for (i = 1; i <= 2 * n + 1; i++) {
+      x = n + 1 - int(i / 2); y = int((i + 1) / 2)
+      for (t = 0; t < turn; t++) { was = x; x = -y; y = was }
+      printf "%d,%d ", x, y
+    }
+  }
+}' > diamond
+expect_area diamond $((2 * 25001 * 25002))
+expect_line 'minimum: 50001 = 1 piece + 50000 joining cuts + 0 single cuts - 0 holes'
+
+# A map with about 60,000 scattered holes, whose matching needs long paths.
+awk 'BEGIN {
+  print "0,0 2001,0 2001,2001 0,2001"
+  seed = 1
+  for (y = 1; y < 2000; y += 2) {
+    for (x = 1; x < 2000; x += 2) {
+      seed = seed * 16807 % 2147483647
+      if (seed % 100 < 6) print x "," y, x + 1 "," y, x + 1 "," y + 1, x "," y + 1
+    }
+  }
+}' > map
+holes=$(($(wc -l < map) - 1))
+expect_area map $((2001 * 2001 - holes))
+expect_line "holes: $holes"
+expect_line "inward corners: $((4 * holes))"
