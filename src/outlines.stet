@@ -2,6 +2,7 @@
 import ./geometry { Edge, Point }
 
 const byte_order_mark = "\u{feff}"
+const excerpt_bytes = 60
 
 pub data BadLine { line: Int, problem: Problem }
 
@@ -27,13 +28,19 @@ pub fn read_edges(input: [u8]) -> List<Edge> {
     line += 1
     (content, _) = text.cut('#')
     points = content.words().map(word => {
-      read_point(word) else fail BadLine { line, problem: :not_a_point(word.utf8_lossy()) }
+      read_point(word) else fail BadLine { line, problem: :not_a_point(excerpt(word)) }
     })
 
     if not points.is_empty() { edges.append(edges_around(points, line)) }
   }
 
   edges
+}
+
+// A file of the wrong kind may be one huge word, which would flood the terminal.
+fn excerpt(word: [u8]) -> Text {
+  text = word.utf8_lossy()
+  if text.size <= excerpt_bytes { text } else { "{text.first_bytes(excerpt_bytes)}..." }
 }
 
 fn read_point(word: [u8]) -> Point? {

@@ -29,3 +29,7 @@ test "an outline with fewer than four corners is refused" {
   input = each("0,0", "0,0 1,0", "0,0 1,0 2,0", "0,0 0,0 0,0 0,0")
   expect describe(input) == "line 1: an outline needs at least four corners"
 }
+
+test "only the start of a long word is quoted" {
+  expect describe("a".repeat(1000)).ends_with("found '{"a".repeat(60)}...'")
+}
