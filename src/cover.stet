@@ -44,18 +44,7 @@ fn are_apart(rectangles: [Rectangle]) -> Bool {
     every square: Point { layers(rectangles, square) <= 1 }
   }
 
-  blocks = rectangles.map(rectangle => squares_of(rectangle))
-  prove every square: Point {
-    layers(rectangles, square) == blocks.count(block => block.has(square))
-  } by {
-    count_same(
-      rectangles,
-      rectangle => covers(rectangle, square),
-      rectangle => squares_of(rectangle).has(square),
-    )
-  }
-
-  overlap.shared_point(blocks) is none
+  overlap.shared_point(rectangles.map(rectangle => squares_of(rectangle))) is none
 }
 
 fn squares_of(rectangle: Rectangle) -> Block {

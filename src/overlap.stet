@@ -22,20 +22,15 @@ pub fn shared_point(blocks: [Block]) -> Point? {
     }
 
     if skyline.add(block) is some(other) {
-      spec point = Point { x: max(block.low.x, other.low.x), y: block.low.y }
-      prove other.has(point) and block.has(point)
+      point = Point { x: max(block.low.x, other.low.x), y: block.low.y }
       prove rising[..at].count(done => done.has(point)) >= 1
-      prove rising[..at + 1].count(done => done.has(point)) >= 2
       prove rising.count(done => done.has(point)) >= 2
-      return Point { x: max(block.low.x, other.low.x), y: block.low.y }
+      return point
     }
 
+    // Every earlier block lies wholly below this one, or off to one side.
     prove every i in 0..at {
       rising[i].high.y < block.low.y or not shares_a_column(rising[i], block)
-    }
-
-    prove every point: Point {
-      if block.has(point) { rising[..at].count(done => done.has(point)) == 0 }
     }
   }
 

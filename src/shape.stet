@@ -57,11 +57,6 @@ fn Shape.of(edges: [Edge]) -> Shape {
 pub fn Shape.transposed(self) -> Shape {
   edges = @edges.map(edge => edge.transposed())
   prove every point: Point { visits(edges, point) <= 1 } by {
-    count_same(
-      @edges,
-      edge => passes(edge.transposed(), point),
-      edge => passes(edge, point.transposed()),
-    )
     prove visits(edges, point) == visits(@edges, point.transposed())
   }
 
