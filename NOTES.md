@@ -14,3 +14,15 @@
 4. The counts that are printed are true of my shape, and add up to the number of rectangles.
 5. An outline that touches itself or another is refused, and a sound one never is.
 6. Preferring horizontal or vertical cuts never costs me a rectangle.
+
+## Other rules
+- Separate pieces may share an input, and are counted together.
+- An input with no outline is refused, so that a failed command earlier in a pipe gets noticed.
+- An outline may have points partway along a side, repeat a point at once, or end with its first
+  point. One that doubles back along itself counts as touching.
+- A coordinate may be any signed 64-bit number, and there's no limit on the input's size.
+- Only one fault is reported: the first bad line, or else one point where outlines touch.
+- The preference picks the largest set of joining cuts that has the most in that direction, and all
+  single cuts run that way.
+- Rectangles and cuts are listed by their lowest point, by y and then x. The output doesn't depend
+  on the outlines' order, direction or first points.
