@@ -30,6 +30,11 @@ test "an H is cut vertically whatever the preference, which saves two rectangles
     == "0,0 1,3; 2,0 3,3; 1,1 2,2"
 }
 
+test "an H below and to the left of 0,0 takes three rectangles too" {
+  input = "-10,-10 -9,-10 -9,-9 -8,-9 -8,-10 -7,-10 -7,-7 -8,-7 -8,-8 -9,-8 -9,-7 -10,-7"
+  expect rectangles(input, each(Direction.all)) == "-10,-10 -9,-7; -8,-10 -7,-7; -9,-9 -8,-8"
+}
+
 test "coordinates may be as far apart as 64 bits allow" {
   (least, most) = (Int.min_value(), Int.max_value())
   expect rectangles(

@@ -1,21 +1,35 @@
 // These tests compare what's printed with the model in tile_maps.tests.
 import random
 import ./geometry { Direction }
+import ./grids { Grid }
 import ./shape { Shape, Touch }
 import ./tile_maps { TileMap }
 
-// Writes the outlines in any order, each from any point and in either direction.
-fn write_input(map: TileMap, edit rng: random.Rng) -> Text {
+// Writes the outlines in any order, each from any point and in either direction. An outline keeps
+// none, some or all of the points between its corners.
+fn write_input(map: TileMap, grid: Grid, edit rng: random.Rng) -> Text {
   var lines = List<Text>()
   for outline in map.outlines() {
+    share_kept = F64(rng.below(3)) / 2.0
     start = rng.below(outline.size)
-    var points = outline[start..] + outline[..start]
+    var points = List<Text>()
+    for step in start..start + outline.size {
+      (x, y) = outline[step % outline.size]
+      if is_corner(outline, step) or rng.chance(share_kept) { points.push(grid.write(x, y)) }
+    }
+
     if rng.chance(0.5) { points.reverse() }
-    lines.push(points.map(((x, y)) => "{x},{y}").join(" "))
+    lines.push(points.join(" "))
   }
 
   rng.shuffle(edit lines)
   lines.join("\n")
+}
+
+fn is_corner(outline: [(Int, Int)], step: Int) -> Bool {
+  previous = outline[(step - 1).floor_mod(outline.size)]
+  next = outline[(step + 1) % outline.size]
+  previous.0 != next.0 and previous.1 != next.1
 }
 
 fn output_for(input: Str, preferred: Direction) -> Text {
@@ -63,10 +77,10 @@ fn expect_every_cut_listed(map: TileMap, output: Str) {
   expect choices.size == count_of(output, "joining cuts made")
 }
 
-fn expect_model_agrees(map: TileMap, edit rng: random.Rng) {
+fn expect_model_agrees(map: TileMap, grid: Grid, edit rng: random.Rng) {
   fewest = map.fewest_rectangles()
   for preferred in Direction.all {
-    output = output_for(write_input(map, edit rng), preferred)
+    output = grid.in_tiles(output_for(write_input(map, grid, edit rng), preferred))
     expect_exact_cover(map, output)
     expect_true_counts(map, output)
     expect_every_cut_listed(map, output)
@@ -79,10 +93,12 @@ test "every 4 by 4 map gets the fewest rectangles, or is refused for touching" {
   var rng = random.new(1)
   for bits in 1..(1 << 16) {
     map = TileMap.filled_by(4, 4, (x, y) => ((bits >> (4 * y + x)) & 1) == 1)
-    if map.is_pinched() {
-      expect Shape.read(write_input(map, edit rng)) fails Touch { .. }
-    } else {
-      expect_model_agrees(map, edit rng)
+    for grid in [Grid.unit(4, 4), Grid.random(edit rng, 4, 4)] {
+      if map.is_pinched() {
+        expect Shape.read(write_input(map, grid, edit rng)) fails Touch { .. }
+      } else {
+        expect_model_agrees(map, grid, edit rng)
+      }
     }
   }
 }
@@ -91,12 +107,14 @@ test "random maps get the fewest rectangles" (seed: u32) {
   set_time_limit(120s)
   var rng = random.new(seed)
   map = TileMap.random(edit rng, rng.between(5, 9), rng.between(5, 14))
-  expect_model_agrees(map, edit rng)
+  expect_model_agrees(map, Grid.unit(map.width, map.height), edit rng)
+  expect_model_agrees(map, Grid.random(edit rng, map.width, map.height), edit rng)
 }
 
 test "the answer doesn't depend on how the outlines are written" (seed: u32, preferred: Direction) {
   var rng = random.new(seed)
   map = TileMap.random(edit rng, 12, 12)
-  first = output_for(write_input(map, edit rng), preferred)
-  expect output_for(write_input(map, edit rng), preferred) == first
+  grid = Grid.random(edit rng, 12, 12)
+  first = output_for(write_input(map, grid, edit rng), preferred)
+  expect output_for(write_input(map, grid, edit rng), preferred) == first
 }
