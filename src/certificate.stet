@@ -11,7 +11,7 @@ pub spec fn is_largest(choices: [Choice], found: [Cut]) -> Bool {
 }
 
 // The cuts are among those found, and no two of them have a point in common.
-spec fn can_make(cuts: [Cut], found: [Cut]) -> Bool {
+pub spec fn can_make(cuts: [Cut], found: [Cut]) -> Bool {
   (every cut in cuts { found.has(cut) })
     and every point: Point { cuts.count(cut => cut.has(point)) <= 1 }
 }

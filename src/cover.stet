@@ -3,12 +3,13 @@
 // The claims speak of the grid's unit squares, each known by its low corner.
 import ./geometry { Block, Edge, Point, Rectangle }
 import ./overlap
+import ./region { crossed, is_inside }
 import ./shape { Shape }
 
 // Each square of the shape is in one rectangle, and every other square is in none.
 pub spec fn covers_exactly(rectangles: [Rectangle], shape: Shape) -> Bool {
   every square: Point {
-    layers(rectangles, square) == if is_inside(shape, square) { 1 } else { 0 }
+    layers(rectangles, square) == if is_inside(shape, square.x, square.y) { 1 } else { 0 }
   }
 }
 
@@ -16,17 +17,8 @@ spec fn layers(rectangles: [Rectangle], square: Point) -> Int {
   rectangles.count(rectangle => covers(rectangle, square))
 }
 
-spec fn covers(rectangle: Rectangle, square: Point) -> Bool {
+pub spec fn covers(rectangle: Rectangle, square: Point) -> Bool {
   rectangle.low.x <= square.x < rectangle.high.x and rectangle.low.y <= square.y < rectangle.high.y
-}
-
-// A square is inside if a ray going left from its middle crosses an odd number of edges.
-spec fn is_inside(shape: Shape, square: Point) -> Bool { crossed(shape.edges, square) % 2 == 1 }
-
-spec fn crossed(edges: [Edge], square: Point) -> Int {
-  edges.count(
-    edge => edge.from.x <= square.x and (edge.from.y <= square.y) != (edge.to.y <= square.y)
-  )
 }
 
 // Rectangles that don't overlap cover the shape if their corners and the shape's cancel in pairs.
@@ -75,12 +67,14 @@ fn rectangle_corners(rectangles: [Rectangle]) -> List<Point> {
 
 // A point partway along a side comes up twice, and so cancels itself.
 fn edge_corners(edges: [Edge]) -> List<Point> {
-  claim every square: Point { lower_left(result, square) % 2 == crossed(edges, square) % 2 }
+  claim every square: Point {
+    lower_left(result, square) % 2 == crossed(edges, square.x, square.y) % 2
+  }
 
   var corners = List<Point>()
   for at, edge in edges {
     invariant every square: Point {
-      lower_left(corners, square) % 2 == crossed(edges[..at], square) % 2
+      lower_left(corners, square) % 2 == crossed(edges[..at], square.x, square.y) % 2
     }
 
     if edge.from.x == edge.to.x { corners.extend([edge.from, edge.to]) }
