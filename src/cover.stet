@@ -28,7 +28,7 @@ pub fn is_exact_cover(rectangles: [Rectangle], shape: Shape) -> Bool {
   claim if result { covers_exactly(rectangles, shape) }
 
   are_apart(rectangles)
-    and cancel_in_pairs(rectangle_corners(rectangles) + edge_corners(shape.edges))
+    and cancel_in_pairs(rectangle_corners(rectangles) + edge_corners(shape.edges()))
 }
 
 fn are_apart(rectangles: [Rectangle]) -> Bool {

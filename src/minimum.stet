@@ -12,7 +12,7 @@ import ./geometry { Block, Cut, Point, Rectangle }
 import ./region {
   is_inside, is_inward, is_joining, lists_joining_cuts, runs_across, runs_up, squares_around,
 }
-import ./shape { Shape }
+import ./shape { Shape, edges_of }
 
 // The anchors are the outward corners that point down and to the left, and the inward corners from
 // which a cut could go down or to the left.

@@ -4,6 +4,19 @@ import ./geometry { Edge, Point }
 const byte_order_mark = "\u{feff}"
 const excerpt_bytes = 60
 
+pub type Outline { pub readonly edges: List<Edge> }
+  claim @edges.size >= 4
+  // Each edge begins where the one before it ends, and the first where the last ends.
+  claim is_path(@edges) and @edges[0].from == @edges[@edges.size - 1].to
+
+pub spec fn is_path(edges: [Edge]) -> Bool {
+  every i in 1..edges.size { edges[i - 1].to == edges[i].from }
+}
+
+pub fn Outline.transposed(self) -> Outline {
+  Outline { edges: @edges.map(edge => edge.transposed()) }
+}
+
 pub data BadLine { line: Int, problem: Problem }
 
 pub type Problem = not_a_point(Text) | slanted(Point, Point) | too_few_corners
@@ -21,9 +34,9 @@ pub BadLine is Shown {
   }
 }
 
-// Returns the edges of all the outlines. It fails with the first line that's bad.
-pub fn read_edges(input: [u8]) -> List<Edge> {
-  var edges = List<Edge>(), line = 0
+// Fails with the first line that's bad.
+pub fn read_outlines(input: [u8]) -> List<Outline> {
+  var outlines = List<Outline>(), line = 0
   for text in (input.strip_prefix(byte_order_mark) else input).split('\n') {
     line += 1
     (content, _) = text.cut('#')
@@ -31,10 +44,10 @@ pub fn read_edges(input: [u8]) -> List<Edge> {
       read_point(word) else fail BadLine { line, problem: :not_a_point(excerpt(word)) }
     })
 
-    if not points.is_empty() { edges.append(edges_around(points, line)) }
+    if not points.is_empty() { outlines.push(Outline.through(points, line)) }
   }
 
-  edges
+  outlines
 }
 
 // A file of the wrong kind may be one huge word, which would flood the terminal.
@@ -51,9 +64,16 @@ fn read_point(word: [u8]) -> Point? {
 
 // Joins each point to the next, and the last to the first. A point that's repeated adds no edge, so
 // an outline may end with its first point.
-fn edges_around(points: [Point], line: Int) -> List<Edge> {
+fn Outline.through(points: [Point], line: Int) -> Outline {
   var edges = List<Edge>()
   for at, from in points {
+    invariant is_path(edges)
+    invariant if at > 0 {
+      (edges.first()?.from else points[at % points.size]) == points[0]
+    }
+
+    invariant if edges.last() is some(last) { last.to == points[at % points.size] }
+
     to = points[(at + 1) % points.size]
     if from == to { continue }
     if from.x != to.x and from.y != to.y { fail BadLine { line, problem: :slanted(from, to) } }
@@ -61,5 +81,5 @@ fn edges_around(points: [Point], line: Int) -> List<Edge> {
   }
 
   if edges.size < 4 { fail BadLine { line, problem: :too_few_corners } }
-  edges
+  Outline { edges }
 }

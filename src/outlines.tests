@@ -1,5 +1,6 @@
 fn describe(input: [u8]) -> Text {
-  edges = read_edges(input) catch e { return "{e}" }
+  outlines = read_outlines(input) catch e { return "{e}" }
+  edges = outlines.flat_map(outline => outline.edges)
   edges.map(edge => "{edge.line}:{edge.from}>{edge.to}").join(" ")
 }
 
@@ -15,7 +16,7 @@ test "comments, blank lines, tabs, CR LF and a byte-order mark are skipped" {
 
 test "a word that isn't a point is refused" {
   word = each("1", "1,", ",1", "1,2,3", "1.5,2", "a,b", "9223372036854775808,0")
-  expect read_edges("\n0,0 {word}") fails BadLine { line: 2, problem: :not_a_point(_) }
+  expect read_outlines("\n0,0 {word}") fails BadLine { line: 2, problem: :not_a_point(_) }
 }
 
 test "a slanted edge is refused, even the one that closes the outline" {

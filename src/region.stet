@@ -3,12 +3,12 @@
 //
 // The plane is made of unit squares, each known by its low corner.
 import ./geometry { Cut, Edge, Point }
-import ./shape { Shape }
+import ./shape { Shape, edges_of }
 
 // A square is inside if a ray going left from its middle crosses an odd number of edges.
 pub spec fn is_inside(shape: Shape, x: Int, y: Int) -> Bool {
   opaque
-  crossed(shape.edges, x, y) % 2 == 1
+  crossed(edges_of(shape.outlines), x, y) % 2 == 1
 }
 
 pub spec fn crossed(edges: [Edge], x: Int, y: Int) -> Int {

@@ -1,12 +1,22 @@
 // A shape is a set of closed outlines that never touch. An outline inside another is a hole in it,
 // one inside a hole is an island, and so on.
+part proofs/shape
+
 import ./geometry { Block, Edge, Point }
-import ./outlines
+import ./outlines { Outline, is_path, read_outlines }
 import ./overlap
 
-pub type Shape { pub readonly edges: List<Edge> }
+pub type Shape { pub readonly outlines: List<Outline> }
   // No outline touches or crosses itself or another.
-  claim every point: Point { visits(@edges, point) <= 1 }
+  claim every point: Point { visits(edges_of(@outlines), point) <= 1 }
+
+pub spec fn edges_of(outlines: [Outline]) -> [Edge] { outlines.flat_map(outline => outline.edges) }
+
+pub fn Shape.edges(self) -> List<Edge> {
+  claim result == edges_of(@outlines)
+
+  @outlines.flat_map(outline => outline.edges)
+}
 
 // How many times a walk around every outline comes to this point. An edge leaves its end to the
 // next edge. Edges on the grid can't meet without sharing a grid point, so no other points matter.
@@ -35,32 +45,36 @@ pub Touch is Shown {
 }
 
 pub fn Shape.read(input: [u8]) -> Shape {
-  edges = outlines.read_edges(input)
-  if edges.is_empty() { fail NoOutline {} }
-  Shape.of(edges)
+  outlines = read_outlines(input)
+  if outlines.is_empty() { fail NoOutline {} }
+  Shape.of(outlines)
 }
 
-fn Shape.of(edges: [Edge]) -> Shape {
-  claim if succeeds { result.edges == edges }
+fn Shape.of(take outlines: List<Outline>) -> Shape {
+  claim if succeeds { result.outlines == old outlines }
 
   // Outlines are only refused if they do touch, at the point that's named.
-  claim if fails Touch(touch) { visits(edges, touch.point) >= 2 }
+  claim if fails Touch(touch) { visits(edges_of(old outlines), touch.point) >= 2 }
 
+  edges = outlines.flat_map(outline => outline.edges)
   if overlap.shared_point(edges.map(edge => trail(edge))) is some(point) {
     touching = edges.filter(edge => trail(edge).has(point))
     fail Touch { point, first_line: touching[0].line, second_line: touching[1].line }
   }
 
-  Shape { edges }
+  Shape { outlines }
 }
 
 pub fn Shape.transposed(self) -> Shape {
-  edges = @edges.map(edge => edge.transposed())
-  prove every point: Point { visits(edges, point) <= 1 } by {
-    prove visits(edges, point) == visits(@edges, point.transposed())
+  claim edges_of(result.outlines) == edges_of(@outlines).map(edge => edge.transposed())
+
+  outlines = @outlines.map(outline => outline.transposed())
+  proof transposed_edges(@outlines, outlines)
+  prove every point: Point { visits(edges_of(outlines), point) <= 1 } by {
+    prove visits(edges_of(outlines), point) == visits(edges_of(@outlines), point.transposed())
   }
 
-  Shape { edges }
+  Shape { outlines }
 }
 
 // The grid points of an edge, apart from its end.

@@ -54,7 +54,7 @@ data Side { left: Point, right: Point, line: Int }
 // joined.
 fn horizontal_sides(shape: Shape) -> List<Side> {
   var parts = List<Side>()
-  for edge in shape.edges {
+  for edge in shape.edges() {
     span = Block.spanning(edge.from, edge.to)
     if edge.from.y == edge.to.y {
       parts.push(Side { left: span.low, right: span.high, line: edge.line })

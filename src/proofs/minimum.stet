@@ -26,7 +26,7 @@ proof fn owner_of_square(shape: Shape, rectangles: [Rectangle], x: Int, y: Int) 
     spec square = Point { x, y }
     prove rectangles.count(rectangle => covers(rectangle, square)) == Int(is_inside(shape, x, y))
   } else {
-    prove region.crossed(shape.edges, x, y) == 0
+    prove region.crossed(edges_of(shape.outlines), x, y) == 0
   }
 }
 
