@@ -2,8 +2,10 @@
 // is built, and none of it depends on how the program finds them.
 //
 // The plane is made of unit squares, each known by its low corner.
+part proofs/region
+
 import ./geometry { Cut, Edge, Point }
-import ./shape { Shape, edges_of }
+import ./shape { Shape, edges_of, starts_match_ends, visits, passes }
 
 // A square is inside if a ray going left from its middle crosses an odd number of edges.
 pub spec fn is_inside(shape: Shape, x: Int, y: Int) -> Bool {
@@ -49,9 +51,4 @@ pub spec fn runs_up(shape: Shape, from: Point, to: Point) -> Bool {
 // The cuts are all of the shape's joining cuts, once each.
 pub spec fn lists_joining_cuts(cuts: [Cut], shape: Shape) -> Bool {
   cuts.all_distinct(cut => cut) and every cut: Cut { cuts.has(cut) == is_joining(shape, cut) }
-}
-
-pub proof fn parallel_cuts_never_meet(shape: Shape, a: Cut, b: Cut) {
-  require is_joining(shape, a), is_joining(shape, b)
-  claim if a.meets(b) and (a.low.y == a.high.y) == (b.low.y == b.high.y) { a == b }
 }

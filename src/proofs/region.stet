@@ -1,0 +1,73 @@
+part of region
+
+pub proof fn parallel_cuts_never_meet(shape: Shape, a: Cut, b: Cut) {
+  require is_joining(shape, a), is_joining(shape, b)
+  claim if a.meets(b) and (a.low.y == a.high.y) == (b.low.y == b.high.y) { a == b }
+}
+
+// The edges that a ray going down from the square's middle crosses.
+pub spec fn crossed_below(edges: [Edge], x: Int, y: Int) -> Int {
+  edges.count(edge => edge.from.y <= y and (edge.from.x <= x) != (edge.to.x <= x))
+}
+
+// Since outlines are closed, it doesn't matter which way the ray goes.
+pub proof fn inside_from_below(shape: Shape, x: Int, y: Int) {
+  spec edges = edges_of(shape.outlines)
+  claim is_inside(shape, x, y) == (crossed_below(edges, x, y) % 2 == 1)
+
+  starts_match_ends(shape.outlines, point => point.x <= x and point.y <= y)
+  both_rays(edges, x, y)
+}
+
+// An edge crosses one of the rays just when it enters or leaves the quadrant between them.
+proof fn both_rays(edges: [Edge], x: Int, y: Int) {
+  claim (
+    crossed(edges, x, y) + crossed_below(edges, x, y)
+      + edges.count(edge => edge.from.x <= x and edge.from.y <= y)
+      + edges.count(edge => edge.to.x <= x and edge.to.y <= y)
+  ) % 2 == 0
+
+  if edges.size > 0 { both_rays(edges[..edges.size - 1], x, y) }
+}
+
+pub spec fn is_transpose(turned: Shape, shape: Shape) -> Bool {
+  edges_of(turned.outlines) == edges_of(shape.outlines).map(edge => edge.transposed())
+}
+
+pub proof fn inside_transposed(shape: Shape, turned: Shape, x: Int, y: Int) {
+  require is_transpose(turned, shape)
+  claim is_inside(turned, y, x) == is_inside(shape, x, y)
+
+  inside_from_below(shape, x, y)
+  prove crossed(edges_of(turned.outlines), y, x) == crossed_below(edges_of(shape.outlines), x, y)
+}
+
+// Two squares of the shape never meet at just a corner.
+pub proof fn never_pinched(shape: Shape, point: Point) {
+  spec x = point.x
+  spec y = point.y
+  claim is_inside(shape, x - 1, y) == is_inside(shape, x, y)
+    or is_inside(shape, x - 1, y - 1) == is_inside(shape, x, y - 1)
+    or is_inside(shape, x, y) == is_inside(shape, x, y - 1)
+
+  spec edges = edges_of(shape.outlines)
+  starts_match_ends(shape.outlines, other => other == point)
+  steps_from(edges, point)
+  prove visits(edges, point) <= 1
+  inside_from_below(shape, x, y)
+  inside_from_below(shape, x, y - 1)
+}
+
+// Each visit to a point takes two of the unit steps around it, so one visit can't take these three.
+proof fn steps_from(edges: [Edge], point: Point) {
+  spec x = point.x
+  spec y = point.y
+  spec up = crossed(edges, x, y) - crossed(edges, x - 1, y)
+  spec down = crossed(edges, x, y - 1) - crossed(edges, x - 1, y - 1)
+  spec right = crossed_below(edges, x, y) - crossed_below(edges, x, y - 1)
+  claim up >= 0 and down >= 0 and right >= 0
+  claim up + down + right + edges.count(edge => edge.from == point)
+    <= 2 * visits(edges, point) + edges.count(edge => edge.to == point)
+
+  if edges.size > 0 { steps_from(edges[..edges.size - 1], point) }
+}
