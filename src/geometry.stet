@@ -6,6 +6,9 @@ pub Point is Shown {
   fn text(self) -> Text { "{@x},{@y}" }
 }
 
+// A unit square, known by its low corner. Only claims use it, and its numbers have no limit.
+pub spec data Square { x: Int, y: Int }
+
 // A horizontal or vertical step of an outline. `line` is the outline's line in the input.
 pub data Edge { from: Point, to: Point, line: Int } where (from.x == to.x) != (from.y == to.y)
 

@@ -3,6 +3,7 @@
 import sorted
 import ./geometry { Block, Cut, Point }
 import ./shape { Shape }
+import ./sides { Side, horizontal_sides }
 
 // A whole horizontal side of the shape, from one corner to the next.
 pub data Ledge {
@@ -46,32 +47,6 @@ pub fn Survey.of(shape: Shape) -> Survey {
   }
 
   survey
-}
-
-data Side { left: Point, right: Point, line: Int }
-
-// Returns the horizontal edges in order of y and then x, with those that continue each other
-// joined.
-fn horizontal_sides(shape: Shape) -> List<Side> {
-  var parts = List<Side>()
-  for edge in shape.edges() {
-    span = Block.spanning(edge.from, edge.to)
-    if edge.from.y == edge.to.y {
-      parts.push(Side { left: span.low, right: span.high, line: edge.line })
-    }
-  }
-
-  parts.sort_by(part => (part.left.y, part.left.x))
-  var sides = List<Side>()
-  for part in parts {
-    if edit sides.last() is some(side) and side.right == part.left {
-      side.right = part.right
-    } else {
-      sides.push(part)
-    }
-  }
-
-  sides
 }
 
 data Wall { x: Int, has_shape_on_right: Bool }

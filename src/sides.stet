@@ -1,0 +1,73 @@
+// Finds a shape's horizontal sides, each whole from one corner to the next.
+import ./geometry { Block, Point, Square }
+import ./region { crossed_below, is_inside }
+import ./shape { Shape }
+
+pub data Side { left: Point, right: Point, line: Int } where left.y == right.y, left.x < right.x
+
+// The sides are in order of y and then x, and a square is inside if it's above an odd number.
+pub spec fn lists_sides(sides: [Side], shape: Shape) -> Bool {
+  are_in_order(sides) and every square: Square {
+    is_inside(shape, square.x, square.y) == (below(sides, square.x, square.y) % 2 == 1)
+  }
+}
+
+pub spec fn are_in_order(sides: [Side]) -> Bool {
+  every j in 0..sides.size {
+    every i in 0..j { is_before(sides[i].right, sides[j].left) }
+  }
+}
+
+pub spec fn is_before(a: Point, b: Point) -> Bool { a.y < b.y or (a.y == b.y and a.x < b.x) }
+
+pub spec fn below(sides: [Side], x: Int, y: Int) -> Int {
+  sides.count(side => side.left.y <= y and side.left.x <= x < side.right.x)
+}
+
+pub fn horizontal_sides(shape: Shape) -> List<Side> {
+  claim lists_sides(result, shape)
+
+  parts = horizontal_edges(shape).sorted_by(part => (part.left.y, part.left.x))
+  var sides = List<Side>()
+  for at, part in parts {
+    invariant are_in_order(sides)
+    invariant every square: Square {
+      below(sides, square.x, square.y) == below(parts[..at], square.x, square.y)
+    }
+
+    if edit sides.last() is some(side) and side.right == part.left {
+      side.right = part.right
+    } else {
+      if sides.last() is some(side) and (side.right.y, side.right.x) > (part.left.y, part.left.x) {
+        panic("a shape's edges never overlap")
+      }
+
+      sides.push(part)
+    }
+  }
+
+  sides
+}
+
+fn horizontal_edges(shape: Shape) -> List<Side> {
+  claim every square: Square {
+    is_inside(shape, square.x, square.y) == (below(result, square.x, square.y) % 2 == 1)
+  } by {
+    region.inside_from_below(shape, square.x, square.y)
+  }
+
+  edges = shape.edges()
+  var parts = List<Side>()
+  for at, edge in edges {
+    invariant every square: Square {
+      below(parts, square.x, square.y) == crossed_below(edges[..at], square.x, square.y)
+    }
+
+    span = Block.spanning(edge.from, edge.to)
+    if edge.from.y == edge.to.y {
+      parts.push(Side { left: span.low, right: span.high, line: edge.line })
+    }
+  }
+
+  parts
+}
