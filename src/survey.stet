@@ -1,9 +1,12 @@
 // Sweeps a shape from the bottom up, to find its inward corners, its holes, and the horizontal cuts
 // that would join two inward corners.
+part proofs/survey
+
 import sorted
-import ./geometry { Block, Cut, Point }
+import ./geometry { Block, Cut, Point, Square }
+import ./region { is_inside }
 import ./shape { Shape }
-import ./sides { Side, horizontal_sides }
+import ./sides { Side, are_in_order, below, horizontal_sides, is_before, lists_sides }
 
 // A whole horizontal side of the shape, from one corner to the next.
 pub data Ledge {
@@ -23,11 +26,50 @@ pub data Survey {
   holes: Int = 0,
 }
 
+// The ledge runs from one corner of the shape to the next, and all that it says of them is true.
+pub spec fn is_ledge(shape: Shape, ledge: Ledge) -> Bool {
+  (left, right, y) = (ledge.left.point.x, ledge.right.point.x, ledge.left.point.y)
+  left < right
+    and ledge.right.point.y == y
+    and (every x in left..right {
+      is_inside(shape, x, y) == ledge.is_floor and is_inside(shape, x, y - 1) != ledge.is_floor
+    })
+    and is_inside(shape, left - 1, y) == ledge.left.is_inward
+    and is_inside(shape, left - 1, y - 1) == ledge.left.is_inward
+    and is_inside(shape, right, y) == ledge.right.is_inward
+    and is_inside(shape, right, y - 1) == ledge.right.is_inward
+}
+
+// The ledges are in order, and there's one wherever the shape has a floor or a ceiling.
+pub spec fn lists_ledges(ledges: [Ledge], shape: Shape) -> Bool {
+  (every ledge in ledges { is_ledge(shape, ledge) })
+    and (every j in 0..ledges.size {
+      every i in 0..j { is_before(ledges[i].right.point, ledges[j].left.point) }
+    })
+    and every square: Square {
+      if is_inside(shape, square.x, square.y) != is_inside(shape, square.x, square.y - 1) {
+        any ledge in ledges {
+          ledge.left.point.y == square.y and ledge.left.point.x <= square.x < ledge.right.point.x
+        }
+      }
+    }
+}
+
 pub fn Survey.of(shape: Shape) -> Survey {
+  claim lists_ledges(result.ledges, shape)
+
+  sides = horizontal_sides(shape)
   var survey = Survey {}, walls = Walls {}, outlines_seen = Set<Int>()
-  for side in horizontal_sides(shape) {
+  for at, side in sides {
+    invariant are_walls(walls, sides[..at])
+    invariant are_ledges(survey.ledges, sides[..at], shape)
+
     nearest = walls.nearest_left_of(side.left.x)
-    ledge = walls.pass(side, starts_inside: nearest is some(wall) and wall.has_shape_on_right)
+    starts_inside = nearest is some(wall) and wall.has_shape_on_right
+    proof beside_nearest(walls, sides[..at], side.left.x, nearest)
+    spec earlier = walls
+    ledge = walls.pass(side, starts_inside)
+    proof pass_is_right(shape, sides, at, earlier, walls, ledge)
 
     // The sweep meets an outline at its bottom, which is a floor unless the outline is a hole.
     if outlines_seen.add(side.line) {
@@ -46,6 +88,7 @@ pub fn Survey.of(shape: Shape) -> Survey {
     survey.ledges.push(ledge)
   }
 
+  proof none_is_missed(shape, sides, survey.ledges)
   survey
 }
 
@@ -54,14 +97,22 @@ data Wall { x: Int, has_shape_on_right: Bool }
 // The vertical sides that cross the sweep line. Partway along a row, the line runs just above the
 // ledges that it has passed, and just below the rest.
 type Walls { by_x: sorted.SortedMap<Int, Wall> = sorted.SortedMap.new() }
+  claim @by_x.is_valid()
+  claim every x: Int {
+    if @by_x.value_of(x) is some(wall) { wall.x == x }
+  }
 
 fn Walls.nearest_left_of(self, x: Int) -> Wall? {
+  claim is_nearest(self, x, result)
+
   @by_x.iter().less_than(x).descending().first()?.value
 }
 
 // Moves the sweep line over a side. `starts_inside` says if the shape lies just to its left. A
 // corner is inward exactly when the side, carried on past it, would run into the shape.
 fn Walls.pass(edit self, side: Side, starts_inside: Bool) -> Ledge {
+  claim result.left.is_inward == starts_inside and has_passed(old self, self, side, result)
+
   is_floor = @turn(side.left.x, starts_inside)
   ends_inside = @turn(side.right.x, is_floor)
   Ledge {

@@ -1,0 +1,208 @@
+part of survey
+
+// Whether the sweep line is inside the shape at column x, once it has passed these sides.
+spec fn is_line_inside(passed: [Side], x: Int) -> Bool {
+  opaque
+  passed.count(side => side.left.x <= x < side.right.x) % 2 == 1
+}
+
+// There's a wall just where the sweep line goes into the shape or out of it.
+spec fn are_walls(walls: Walls, passed: [Side]) -> Bool {
+  every x: Int {
+    walls.by_x.value_of(x)
+      == wall_between(x, is_line_inside(passed, x - 1), is_line_inside(passed, x))
+  }
+}
+
+spec fn wall_between(x: Int, left: Bool, right: Bool) -> Wall? {
+  require Int.min_value() <= x <= Int.max_value()
+
+  if left == right { none } else { Wall { x, has_shape_on_right: right } }
+}
+
+spec fn are_ledges(ledges: [Ledge], sides: [Side], shape: Shape) -> Bool {
+  ledges.size == sides.size and every i in 0..ledges.size {
+    ledges[i].left.point == sides[i].left
+      and ledges[i].right.point == sides[i].right
+      and is_ledge(shape, ledges[i])
+  }
+}
+
+spec fn is_nearest(walls: Walls, x: Int, nearest: Wall?) -> Bool {
+  (if nearest is some(wall) { wall.x < x and walls.by_x.value_of(wall.x) == wall } else { true })
+    and every other: Int {
+      if other < x and walls.by_x.value_of(other) is not none {
+        nearest is some(wall) and other <= wall.x
+      }
+    }
+}
+
+// The sweep line is the same all the way back to the nearest wall.
+proof fn beside_nearest(walls: Walls, passed: [Side], x: Int, nearest: Wall?) {
+  require Int.min_value() <= x <= Int.max_value()
+  require are_walls(walls, passed), is_nearest(walls, x, nearest)
+
+  spec from = if nearest is some(wall) { wall.x } else { Int.min_value() - 1 }
+  spec is_in = nearest is some(wall) and wall.has_shape_on_right
+  claim every column in from..x { is_line_inside(passed, column) == is_in }
+  claim is_line_inside(passed, x - 1) == is_in
+
+  prove is_line_inside(passed, from) == is_in
+  prove every column in from + 1..x {
+    is_line_inside(passed, column) == is_line_inside(passed, column - 1)
+  } by {
+    prove walls.by_x.value_of(column) is none
+  }
+
+  no_change(passed, from, x)
+}
+
+proof fn no_change(passed: [Side], from: Int, to: Int) {
+  require every x in from + 1..to { is_line_inside(passed, x) == is_line_inside(passed, x - 1) }
+  claim every x in from..to { is_line_inside(passed, x) == is_line_inside(passed, from) }
+  decreases max(to - from, 0)
+
+  if from < to { no_change(passed, from, to - 1) }
+}
+
+// The sweep line is in a row if the sides that it has passed are those at or below that row.
+proof fn line_in_row(shape: Shape, sides: [Side], at: Int, x: Int, y: Int) {
+  require lists_sides(sides, shape), 0 <= at <= sides.size
+  require every i in 0..sides.size {
+    if sides[i].left.x <= x < sides[i].right.x { (i < at) == (sides[i].left.y <= y) }
+  }
+
+  claim is_line_inside(sides[..at], x) == is_inside(shape, x, y)
+
+  spec square = Square { x, y }
+  prove is_inside(shape, square.x, square.y) == (below(sides, square.x, square.y) % 2 == 1)
+  prove below(sides[at..], x, y) == 0
+  prove below(sides[..at], x, y) == sides[..at].count(side => side.left.x <= x < side.right.x)
+  prove below(sides, x, y) == below(sides[..at], x, y) + below(sides[at..], x, y)
+}
+
+proof fn one_more_side(passed: [Side], side: Side, x: Int) {
+  claim is_line_inside(passed + [side], x)
+    == (is_line_inside(passed, x) != (side.left.x <= x < side.right.x))
+}
+
+// What's above and below a column, from the end of the side before this one to just past this one.
+proof fn column_near_side(shape: Shape, sides: [Side], at: Int, x: Int) {
+  require lists_sides(sides, shape), 0 <= at < sides.size
+
+  spec side = sides[at]
+
+  require x <= side.right.x
+  require at == 0 or sides[at - 1].right.y < side.left.y or sides[at - 1].right.x <= x
+
+  claim is_inside(shape, x, side.left.y - 1) == is_line_inside(sides[..at], x)
+  claim is_inside(shape, x, side.left.y)
+    == (is_line_inside(sides[..at], x) != (side.left.x <= x < side.right.x))
+
+  line_in_row(shape, sides, at, x, side.left.y - 1)
+  line_in_row(shape, sides, at + 1, x, side.left.y)
+  one_more_side(sides[..at], side, x)
+  prove sides[..at + 1] == sides[..at] + [side]
+}
+
+// No wall crosses a side, since the shape would be pinched there.
+proof fn around_side(shape: Shape, sides: [Side], at: Int) {
+  require lists_sides(sides, shape), 0 <= at < sides.size
+
+  spec left = sides[at].left.x
+  spec right = sides[at].right.x
+  spec y = sides[at].left.y
+  spec passed = sides[..at]
+  claim every x in left..right { is_line_inside(passed, x) == is_line_inside(passed, left) }
+  claim every x in left..right {
+    is_inside(shape, x, y - 1) == is_line_inside(passed, left)
+      and is_inside(shape, x, y) != is_line_inside(passed, left)
+  }
+
+  claim is_inside(shape, left - 1, y) == is_line_inside(passed, left - 1)
+    and is_inside(shape, left - 1, y - 1) == is_line_inside(passed, left - 1)
+  claim is_inside(shape, right, y) == is_line_inside(passed, right)
+    and is_inside(shape, right, y - 1) == is_line_inside(passed, right)
+
+  column_near_side(shape, sides, at, left - 1)
+  column_near_side(shape, sides, at, right)
+  prove every x in left..right {
+    is_inside(shape, x, y - 1) == is_line_inside(passed, x)
+      and is_inside(shape, x, y) != is_line_inside(passed, x)
+  } by {
+    column_near_side(shape, sides, at, x)
+  }
+
+  prove every x in left + 1..right {
+    is_line_inside(passed, x) == is_line_inside(passed, x - 1)
+  } by {
+    region.never_pinched(shape, Point { x, y })
+  }
+
+  no_change(passed, left, right)
+}
+
+spec fn has_passed(before: Walls, after: Walls, side: Side, ledge: Ledge) -> Bool {
+  (left, right) = (side.left.x, side.right.x)
+  ledge.left.point == side.left
+    and ledge.right.point == side.right
+    and (ledge.is_floor == ledge.left.is_inward) == (before.by_x.value_of(left) is not none)
+    and (ledge.is_floor == ledge.right.is_inward) == (before.by_x.value_of(right) is not none)
+    and after.by_x.value_of(left) == wall_between(left, ledge.left.is_inward, ledge.is_floor)
+    and after.by_x.value_of(right) == wall_between(right, ledge.is_floor, ledge.right.is_inward)
+    and every x: Int {
+      x == left or x == right or after.by_x.value_of(x) == before.by_x.value_of(x)
+    }
+}
+
+proof fn pass_is_right(
+  shape: Shape,
+  sides: [Side],
+  at: Int,
+  before: Walls,
+  after: Walls,
+  ledge: Ledge,
+) {
+  require lists_sides(sides, shape), 0 <= at < sides.size
+
+  spec side = sides[at]
+  spec passed = sides[..at]
+
+  require are_walls(before, passed), has_passed(before, after, side, ledge)
+  require ledge.left.is_inward == is_line_inside(passed, side.left.x - 1)
+
+  claim are_walls(after, sides[..at + 1])
+  claim is_ledge(shape, ledge)
+
+  around_side(shape, sides, at)
+  prove ledge.is_floor != is_line_inside(passed, side.left.x)
+  prove ledge.is_floor != is_line_inside(passed, side.right.x - 1)
+  prove ledge.right.is_inward == is_line_inside(passed, side.right.x)
+  prove sides[..at + 1] == passed + [side]
+  prove every x: Int {
+    after.by_x.value_of(x)
+      == wall_between(x, is_line_inside(passed + [side], x - 1), is_line_inside(passed + [side], x))
+  } by {
+    one_more_side(passed, side, x)
+    one_more_side(passed, side, x - 1)
+  }
+}
+
+proof fn none_is_missed(shape: Shape, sides: [Side], ledges: [Ledge]) {
+  require lists_sides(sides, shape), are_ledges(ledges, sides, shape)
+  claim lists_ledges(ledges, shape)
+
+  prove every square: Square {
+    if is_inside(shape, square.x, square.y) != is_inside(shape, square.x, square.y - 1) {
+      any ledge in ledges {
+        ledge.left.point.y == square.y and ledge.left.point.x <= square.x < ledge.right.point.x
+      }
+    }
+  } by {
+    spec under = Square { x: square.x, y: square.y - 1 }
+    prove below(sides, square.x, square.y) != below(sides, under.x, under.y)
+    prove any side in sides {
+      side.left.y == square.y and side.left.x <= square.x < side.right.x
+    }
+  }
+}
