@@ -4,7 +4,7 @@ part proofs/survey
 
 import sorted
 import ./geometry { Block, Cut, Point, Square }
-import ./region { is_inside }
+import ./region { is_inside, is_inward, is_joining, runs_across }
 import ./shape { Shape }
 import ./sides { Side, are_in_order, below, horizontal_sides, is_before, lists_sides }
 
@@ -55,14 +55,23 @@ pub spec fn lists_ledges(ledges: [Ledge], shape: Shape) -> Bool {
     }
 }
 
+// The cuts are all of the shape's horizontal joining cuts, once each.
+pub spec fn lists_horizontal_cuts(cuts: [Cut], shape: Shape) -> Bool {
+  cuts.all_distinct(cut => cut) and every cut: Cut {
+    cuts.has(cut) == (is_joining(shape, cut) and cut.low.y == cut.high.y)
+  }
+}
+
 pub fn Survey.of(shape: Shape) -> Survey {
   claim lists_ledges(result.ledges, shape)
+  claim lists_horizontal_cuts(result.cuts, shape)
 
   sides = horizontal_sides(shape)
   var survey = Survey {}, walls = Walls {}, outlines_seen = Set<Int>()
   for at, side in sides {
     invariant are_walls(walls, sides[..at])
     invariant are_ledges(survey.ledges, sides[..at], shape)
+    invariant are_cuts(survey.cuts, sides, at, shape)
 
     nearest = walls.nearest_left_of(side.left.x)
     starts_inside = nearest is some(wall) and wall.has_shape_on_right
@@ -76,6 +85,8 @@ pub fn Survey.of(shape: Shape) -> Survey {
       if ledge.is_floor { survey.pieces += 1 } else { survey.holes += 1 }
     }
 
+    proof gap_before(shape, sides, at, earlier, nearest)
+    spec earlier_cuts = survey.cuts
     if ledge.left.is_inward
         and survey.ledges.last()?.right.point is some(previous)
         and previous.y == side.left.y
@@ -84,11 +95,13 @@ pub fn Survey.of(shape: Shape) -> Survey {
       survey.cuts.push(Block { low: previous, high: side.left })
     }
 
+    proof one_more_gap(shape, sides, at, earlier_cuts, survey.cuts)
     survey.inward_corners += [ledge.left, ledge.right].count(corner => corner.is_inward)
     survey.ledges.push(ledge)
   }
 
   proof none_is_missed(shape, sides, survey.ledges)
+  proof no_cut_is_missed(shape, sides, survey.ledges, survey.cuts)
   survey
 }
 

@@ -206,3 +206,152 @@ proof fn none_is_missed(shape: Shape, sides: [Side], ledges: [Ledge]) {
     }
   }
 }
+
+// Whether a cut could join this side to the one before it.
+spec fn is_joined(shape: Shape, sides: [Side], at: Int) -> Bool {
+  opaque
+  0 < at < sides.size and runs_across(shape, sides[at - 1].right, sides[at].left)
+}
+
+spec fn spans_gap(cut: Cut, sides: [Side], at: Int) -> Bool {
+  0 < at < sides.size and cut.low == sides[at - 1].right and cut.high == sides[at].left
+}
+
+// The cuts are those that join the first `count` sides, once each.
+spec fn are_cuts(cuts: [Cut], sides: [Side], count: Int, shape: Shape) -> Bool {
+  opaque
+  cuts.all_distinct(cut => cut)
+    and (every cut in cuts {
+      any at in 0..count { spans_gap(cut, sides, at) and is_joined(shape, sides, at) }
+    })
+    and every at in 0..count {
+      if is_joined(shape, sides, at) {
+        any cut in cuts { spans_gap(cut, sides, at) }
+      }
+    }
+}
+
+// A gap is inside the shape if its right end is, and no wall stands in it.
+proof fn gap_before(shape: Shape, sides: [Side], at: Int, walls: Walls, nearest: Wall?) {
+  require lists_sides(sides, shape), 0 <= at < sides.size
+  require are_walls(walls, sides[..at]), is_nearest(walls, sides[at].left.x, nearest)
+  claim is_joined(shape, sides, at)
+    == (at > 0
+      and sides[at - 1].right.y == sides[at].left.y
+      and nearest is some(wall)
+      and wall.has_shape_on_right
+      and wall.x <= sides[at - 1].right.x)
+
+  if at > 0 and sides[at - 1].right.y == sides[at].left.y {
+    spec from = sides[at - 1].right.x
+    spec to = sides[at].left.x
+    spec y = sides[at].left.y
+    beside_nearest(walls, sides[..at], to, nearest)
+    prove from < to
+    prove every x in from..to {
+      is_inside(shape, x, y) == is_line_inside(sides[..at], x)
+        and is_inside(shape, x, y - 1) == is_line_inside(sides[..at], x)
+    } by {
+      column_near_side(shape, sides, at, x)
+    }
+
+    prove is_inside(shape, to - 1, y) == is_line_inside(sides[..at], to - 1)
+    if nearest is some(wall) and wall.x > from {
+      prove is_inside(shape, wall.x - 1, y) != is_inside(shape, wall.x, y)
+    }
+  }
+}
+
+proof fn one_more_gap(shape: Shape, sides: [Side], at: Int, before: [Cut], after: [Cut]) {
+  require are_in_order(sides), 0 <= at < sides.size, are_cuts(before, sides, at, shape)
+  require if is_joined(shape, sides, at) {
+    after.size > 0
+      and after[..after.size - 1] == before
+      and spans_gap(after[after.size - 1], sides, at)
+  } else {
+    after == before
+  }
+
+  claim are_cuts(after, sides, at + 1, shape)
+
+  prove every cut in before { cut.high != sides[at].left }
+}
+
+// A joining cut ends at two ledges, and no ledge lies between them.
+proof fn cut_spans_a_gap(shape: Shape, sides: [Side], ledges: [Ledge], cut: Cut) {
+  require are_ledges(ledges, sides, shape), lists_ledges(ledges, shape)
+  require is_joining(shape, cut), cut.low.y == cut.high.y
+  claim any at in 0..sides.size { spans_gap(cut, sides, at) and is_joined(shape, sides, at) }
+
+  spec y = cut.low.y
+  prove is_inside(shape, cut.low.x, y) and is_inside(shape, cut.low.x, y - 1)
+  prove is_inside(shape, cut.high.x - 1, y) and is_inside(shape, cut.high.x - 1, y - 1)
+  spec first = ledge_at(ledges, cut.low.x - 1, y)
+  spec second = ledge_at(ledges, cut.high.x, y)
+  ledge_is_there(shape, ledges, cut.low.x - 1, y)
+  ledge_is_there(shape, ledges, cut.high.x, y)
+  prove ledges[first].right.point == cut.low and ledges[second].left.point == cut.high
+  prove first < second
+  if first + 1 < second {
+    spec between = ledges[first + 1]
+    prove is_ledge(shape, between)
+    prove is_before(cut.low, between.left.point) and is_before(between.right.point, cut.high)
+    prove is_inside(shape, between.left.point.x, y) != is_inside(shape, between.left.point.x, y - 1)
+  }
+
+  prove spans_gap(cut, sides, second) and is_joined(shape, sides, second)
+}
+
+// The position of the ledge that the square stands on.
+spec fn ledge_at(ledges: [Ledge], x: Int, y: Int) -> Int {
+  opaque
+  ledges.find_where(
+    ledge => ledge.left.point.y == y and ledge.left.point.x <= x < ledge.right.point.x
+  ) else -1
+}
+
+proof fn ledge_is_there(shape: Shape, ledges: [Ledge], x: Int, y: Int) {
+  require lists_ledges(ledges, shape), is_inside(shape, x, y) != is_inside(shape, x, y - 1)
+
+  spec at = ledge_at(ledges, x, y)
+  claim 0 <= at < ledges.size and is_ledge(shape, ledges[at])
+  claim ledges[at].left.point.y == y and ledges[at].left.point.x <= x < ledges[at].right.point.x
+
+  spec square = Square { x, y }
+  prove any ledge in ledges {
+    ledge.left.point.y == square.y and ledge.left.point.x <= square.x < ledge.right.point.x
+  }
+}
+
+proof fn gap_is_a_cut(shape: Shape, sides: [Side], ledges: [Ledge], at: Int, cut: Cut) {
+  require are_ledges(ledges, sides, shape), spans_gap(cut, sides, at), is_joined(shape, sides, at)
+  claim is_joining(shape, cut) and cut.low.y == cut.high.y
+
+  prove is_ledge(shape, ledges[at - 1]) and is_ledge(shape, ledges[at])
+  prove runs_across(shape, cut.low, cut.high)
+  prove is_inside(shape, cut.low.x - 1, cut.low.y) != is_inside(shape, cut.low.x - 1, cut.low.y - 1)
+  prove is_inside(shape, cut.high.x, cut.low.y) != is_inside(shape, cut.high.x, cut.low.y - 1)
+}
+
+proof fn no_cut_is_missed(shape: Shape, sides: [Side], ledges: [Ledge], cuts: [Cut]) {
+  require are_ledges(ledges, sides, shape),
+    lists_ledges(ledges, shape),
+    are_cuts(cuts, sides, sides.size, shape)
+  claim lists_horizontal_cuts(cuts, shape)
+
+  prove every cut in cuts { is_joining(shape, cut) and cut.low.y == cut.high.y } by {
+    prove every at in 0..sides.size {
+      if spans_gap(cut, sides, at) and is_joined(shape, sides, at) {
+        is_joining(shape, cut) and cut.low.y == cut.high.y
+      }
+    } by {
+      gap_is_a_cut(shape, sides, ledges, at, cut)
+    }
+  }
+
+  prove every cut: Cut {
+    if is_joining(shape, cut) and cut.low.y == cut.high.y { cuts.has(cut) }
+  } by {
+    cut_spans_a_gap(shape, sides, ledges, cut)
+  }
+}
