@@ -5,20 +5,22 @@
 // made, the fewer rectangles there are. That nothing else can do better is a theorem of Lipski and
 // others (1979), Ohtsuki (1982), and Ferrari, Sankar and Sklansky (1984).
 import ./certificate
+import ./corners
 import ./cover
-import ./geometry { Cut, Direction, Rectangle }
+import ./geometry { Cut, Direction, Point, Rectangle }
 import ./matching { Choice }
+import ./region
 import ./shape { Shape }
-import ./survey { Survey }
+import ./survey { Survey, lists_horizontal_cuts }
 import ./tiling
 
 pub data Partition {
   rectangles: List<Rectangle>,  // These are in order of their low corners, by y and then x.
   pieces: Int,
   holes: Int,
-  inward_corners: Int,
-  joining_cuts: List<Cut>,  // These are all that were found.
-  choices: List<Choice>,    // There's one for each joining cut that's made.
+  inward_corners: List<Point>,
+  joining_cuts: List<Cut>,
+  choices: List<Choice>,  // There's one for each joining cut that's made.
 }
 
 // Of the largest sets of joining cuts, the one with the most in the preferred direction is made,
@@ -26,16 +28,30 @@ pub data Partition {
 // can't go unnoticed.
 pub fn Partition.of(shape: Shape, preferred: Direction) -> Partition {
   claim cover.covers_exactly(result.rectangles, shape)
+  claim region.lists_inward_corners(result.inward_corners, shape)
+  claim region.lists_joining_cuts(result.joining_cuts, shape)
   claim certificate.is_largest(result.choices, result.joining_cuts)
   claim result.rectangles.size
-    == result.inward_corners - result.choices.size + result.pieces - result.holes
+    == result.inward_corners.size - result.choices.size + result.pieces - result.holes
 
-  var partition = match preferred {
-    :horizontal => solve(shape)
-    :vertical => solve(shape.transposed()).transposed()
+  turned = shape.transposed()
+  (rows, columns) = (Survey.of(shape), Survey.of(turned))
+  joining_cuts = rows.cuts + transposed(columns.cuts)
+  proof both_directions(shape, turned, rows.cuts, columns.cuts, joining_cuts)
+  Plan { rectangles, choices } = match preferred {
+    :horizontal => solve(rows, columns)
+    :vertical => solve(columns, rows).transposed()
   }
 
-  partition.rectangles.sort_by(rectangle => (rectangle.low.y, rectangle.low.x))
+  partition = Partition {
+    rectangles: rectangles.sorted_by(rectangle => (rectangle.low.y, rectangle.low.x)),
+    pieces: rows.pieces,
+    holes: rows.holes,
+    inward_corners: corners.inward_corners(rows.ledges, proof_only(shape)),
+    joining_cuts,
+    choices,
+  }
+
   if not cover.is_exact_cover(partition.rectangles, shape) {
     panic("the rectangles don't cover the shape exactly")
   }
@@ -52,30 +68,46 @@ pub fn Partition.of(shape: Shape, preferred: Direction) -> Partition {
   partition
 }
 
-// Prefers horizontal cuts.
-fn solve(shape: Shape) -> Partition {
-  survey = Survey.of(shape)
-  verticals = Survey.of(shape.transposed()).cuts.map(cut => cut.transposed())
-  choices = matching.choose_cuts(verticals, survey.cuts)
+// An answer that has yet to be checked. Nothing is proved about how it's found.
+data Plan { rectangles: List<Rectangle>, choices: List<Choice> }
+
+// Prefers horizontal cuts. `columns` is the survey of the transposed shape.
+fn solve(rows: Survey, columns: Survey) -> Plan {
+  choices = matching.choose_cuts(transposed(columns.cuts), rows.cuts)
   made = choices.map(choice => choice.made)
-  Partition {
-    rectangles: tiling.tile(survey.ledges, made.filter(cut => cut.low.x == cut.high.x)),
-    pieces: survey.pieces,
-    holes: survey.holes,
-    inward_corners: survey.inward_corners,
-    joining_cuts: survey.cuts + verticals,
+  Plan {
+    rectangles: tiling.tile(rows.ledges, made.filter(cut => cut.low.x == cut.high.x)),
     choices,
   }
 }
 
-fn Partition.transposed(self) -> Partition {
-  Partition {
-    ..self,
+fn Plan.transposed(self) -> Plan {
+  Plan {
     rectangles: @rectangles.map(rectangle => rectangle.transposed()),
-    joining_cuts: @joining_cuts.map(cut => cut.transposed()),
     choices: @choices.map(choice => choice.transposed()),
   }
 }
 
+fn transposed(cuts: [Cut]) -> List<Cut> { cuts.map(cut => cut.transposed()) }
+
 // Each inward corner that no joining cut ends at gets a cut of its own.
-pub fn Partition.single_cuts(self) -> Int { @inward_corners - 2 * @choices.size }
+pub fn Partition.single_cuts(self) -> Int { @inward_corners.size - 2 * @choices.size }
+
+// The horizontal cuts of the transposed shape are the shape's vertical ones.
+proof fn both_directions(shape: Shape, turned: Shape, rows: [Cut], columns: [Cut], all: [Cut]) {
+  require region.is_transpose(turned, shape)
+  require lists_horizontal_cuts(rows, shape), lists_horizontal_cuts(columns, turned)
+  require all == rows + columns.map(cut => cut.transposed())
+  claim region.lists_joining_cuts(all, shape)
+
+  spec verticals = columns.map(cut => cut.transposed())
+  prove every cut: Cut {
+    verticals.has(cut) == (region.is_joining(shape, cut) and cut.low.y != cut.high.y)
+  } by {
+    region.joining_transposed(shape, turned, cut)
+    prove verticals.has(cut) == columns.has(cut.transposed())
+  }
+
+  prove verticals.all_distinct(cut => cut)
+  prove every cut in rows { not verticals.has(cut) }
+}

@@ -29,6 +29,12 @@ pub spec fn squares_around(shape: Shape, x: Int, y: Int) -> Int {
     + Int(is_inside(shape, x, y - 1))
 }
 
+// The corners are all of the shape's inward corners, once each.
+pub spec fn lists_inward_corners(corners: [Point], shape: Shape) -> Bool {
+  corners.all_distinct(corner => corner)
+    and every point: Point { corners.has(point) == is_inward(shape, point) }
+}
+
 // A joining cut runs straight from one inward corner to another, with the shape on both sides.
 pub spec fn is_joining(shape: Shape, cut: Cut) -> Bool {
   is_inward(shape, cut.low)

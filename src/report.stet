@@ -27,7 +27,7 @@ fn evidence(partition: Partition) -> Text {
   """
     pieces: {partition.pieces}
     holes: {partition.holes}
-    inward corners: {partition.inward_corners}
+    inward corners: {partition.inward_corners.size}
     joining cuts found: {partition.joining_cuts.size}
     matched pairs: {pairs}
     joining cuts made: {partition.choices.size}

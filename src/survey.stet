@@ -21,7 +21,6 @@ pub data Corner { point: Point, is_inward: Bool }
 pub data Survey {
   ledges: List<Ledge> = [],  // These and the cuts are in order of y, and then of x.
   cuts: List<Cut> = [],
-  inward_corners: Int = 0,
   pieces: Int = 0,
   holes: Int = 0,
 }
@@ -96,7 +95,6 @@ pub fn Survey.of(shape: Shape) -> Survey {
     }
 
     proof one_more_gap(shape, sides, at, earlier_cuts, survey.cuts)
-    survey.inward_corners += [ledge.left, ledge.right].count(corner => corner.is_inward)
     survey.ledges.push(ledge)
   }
 

@@ -1,6 +1,10 @@
+import ./corners
+
 fn describe(input: Str) -> Text {
-  survey = Survey.of(Shape.read(input))
-  counts = "{survey.inward_corners} inward, {survey.pieces} pieces, {survey.holes} holes"
+  shape = Shape.read(input)
+  survey = Survey.of(shape)
+  inward = corners.inward_corners(survey.ledges, proof_only(shape)).size
+  counts = "{inward} inward, {survey.pieces} pieces, {survey.holes} holes"
   "{counts}: {survey.cuts.map(cut => "{cut}").join("; ")}"
 }
 

@@ -34,12 +34,50 @@ pub spec fn is_transpose(turned: Shape, shape: Shape) -> Bool {
   edges_of(turned.outlines) == edges_of(shape.outlines).map(edge => edge.transposed())
 }
 
-pub proof fn inside_transposed(shape: Shape, turned: Shape, x: Int, y: Int) {
+proof fn inside_transposed(shape: Shape, turned: Shape, x: Int, y: Int) {
   require is_transpose(turned, shape)
   claim is_inside(turned, y, x) == is_inside(shape, x, y)
 
   inside_from_below(shape, x, y)
   prove crossed(edges_of(turned.outlines), y, x) == crossed_below(edges_of(shape.outlines), x, y)
+}
+
+pub proof fn joining_transposed(shape: Shape, turned: Shape, cut: Cut) {
+  require is_transpose(turned, shape)
+  claim is_joining(turned, cut.transposed()) == is_joining(shape, cut)
+
+  spec low = cut.low
+  spec high = cut.high
+  inward_transposed(shape, turned, low)
+  inward_transposed(shape, turned, high)
+  prove every x in low.x..high.x {
+    is_inside(turned, low.y, x) == is_inside(shape, x, low.y)
+      and is_inside(turned, low.y - 1, x) == is_inside(shape, x, low.y - 1)
+  } by {
+    inside_transposed(shape, turned, x, low.y)
+    inside_transposed(shape, turned, x, low.y - 1)
+  }
+
+  prove every y in low.y..high.y {
+    is_inside(turned, y, low.x) == is_inside(shape, low.x, y)
+      and is_inside(turned, y, low.x - 1) == is_inside(shape, low.x - 1, y)
+  } by {
+    inside_transposed(shape, turned, low.x, y)
+    inside_transposed(shape, turned, low.x - 1, y)
+  }
+
+  prove runs_across(shape, low, high) == runs_up(turned, low.transposed(), high.transposed())
+  prove runs_up(shape, low, high) == runs_across(turned, low.transposed(), high.transposed())
+}
+
+proof fn inward_transposed(shape: Shape, turned: Shape, point: Point) {
+  require is_transpose(turned, shape)
+  claim is_inward(turned, point.transposed()) == is_inward(shape, point)
+
+  inside_transposed(shape, turned, point.x - 1, point.y)
+  inside_transposed(shape, turned, point.x, point.y)
+  inside_transposed(shape, turned, point.x - 1, point.y - 1)
+  inside_transposed(shape, turned, point.x, point.y - 1)
 }
 
 // Two squares of the shape never meet at just a corner.

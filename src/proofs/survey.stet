@@ -303,14 +303,14 @@ proof fn cut_spans_a_gap(shape: Shape, sides: [Side], ledges: [Ledge], cut: Cut)
 }
 
 // The position of the ledge that the square stands on.
-spec fn ledge_at(ledges: [Ledge], x: Int, y: Int) -> Int {
+pub spec fn ledge_at(ledges: [Ledge], x: Int, y: Int) -> Int {
   opaque
   ledges.find_where(
     ledge => ledge.left.point.y == y and ledge.left.point.x <= x < ledge.right.point.x
   ) else -1
 }
 
-proof fn ledge_is_there(shape: Shape, ledges: [Ledge], x: Int, y: Int) {
+pub proof fn ledge_is_there(shape: Shape, ledges: [Ledge], x: Int, y: Int) {
   require lists_ledges(ledges, shape), is_inside(shape, x, y) != is_inside(shape, x, y - 1)
 
   spec at = ledge_at(ledges, x, y)
