@@ -1,5 +1,6 @@
 // Picks out the corners that the count of rectangles rests on, from a shape's ledges.
 import ./geometry { Point }
+import ./minimum { is_anchor }
 import ./region { is_inside, is_inward, lists_inward_corners }
 import ./shape { Shape }
 import ./sides { is_before }
@@ -32,6 +33,25 @@ pub fn inward_corners(ledges: [Ledge], shape: ProofOnly<Shape>) -> List<Point> {
   corners
 }
 
+// These are the corners that `minimum.lower_bound` counts.
+pub fn anchors(ledges: [Ledge], shape: ProofOnly<Shape>) -> List<Point> {
+  proved require lists_ledges(ledges, shape)
+  claim result.all_distinct(corner => corner)
+  claim every corner in result { is_anchor(shape, corner) }
+
+  var corners = List<Point>()
+  for at, ledge in ledges {
+    invariant are_behind(corners, ledges, at)
+    invariant every corner in corners { is_anchor(shape, corner) }
+
+    proof ends_of(shape, ledge)
+    if ledge.is_floor or ledge.left.is_inward { corners.push(ledge.left.point) }
+    if not ledge.is_floor and ledge.right.is_inward { corners.push(ledge.right.point) }
+  }
+
+  corners
+}
+
 // The corners are all different, and come before the ledges from `at` on.
 spec fn are_behind(corners: [Point], ledges: [Ledge], at: Int) -> Bool {
   corners.all_distinct(corner => corner) and every corner in corners {
@@ -44,6 +64,8 @@ proof fn ends_of(shape: Shape, ledge: Ledge) {
   claim is_before(ledge.left.point, ledge.right.point)
   claim is_inward(shape, ledge.left.point) == ledge.left.is_inward
   claim is_inward(shape, ledge.right.point) == ledge.right.is_inward
+  claim is_anchor(shape, ledge.left.point) == (ledge.is_floor or ledge.left.is_inward)
+  claim is_anchor(shape, ledge.right.point) == (not ledge.is_floor and ledge.right.is_inward)
 }
 
 proof fn ends_a_ledge(shape: Shape, ledges: [Ledge], point: Point) {

@@ -14,6 +14,13 @@ import ./region {
 }
 import ./shape { Shape, edges_of }
 
+// No rectangles that cover the shape exactly are fewer than these.
+pub spec fn is_fewest(rectangles: [Rectangle], shape: Shape) -> Bool {
+  every others: List<Rectangle> {
+    if covers_exactly(others, shape) { rectangles.size <= others.size }
+  }
+}
+
 // The anchors are the outward corners that point down and to the left, and the inward corners from
 // which a cut could go down or to the left.
 pub spec fn is_anchor(shape: Shape, point: Point) -> Bool {

@@ -3,12 +3,13 @@
 // Every inward corner needs a cut. Each cut adds a rectangle, apart from one for each hole, which
 // only opens the hole up. A cut that joins two inward corners serves both, so the more of those are
 // made, the fewer rectangles there are. That nothing else can do better is a theorem of Lipski and
-// others (1979), Ohtsuki (1982), and Ferrari, Sankar and Sklansky (1984).
+// others (1979), Ohtsuki (1982), and Ferrari, Sankar and Sklansky (1984). minimum.stet proves it.
 import ./certificate
 import ./corners
 import ./cover
 import ./geometry { Cut, Direction, Point, Rectangle }
 import ./matching { Choice }
+import ./minimum
 import ./region
 import ./shape { Shape }
 import ./survey { Survey, lists_horizontal_cuts }
@@ -28,6 +29,7 @@ pub data Partition {
 // can't go unnoticed.
 pub fn Partition.of(shape: Shape, preferred: Direction) -> Partition {
   claim cover.covers_exactly(result.rectangles, shape)
+  claim minimum.is_fewest(result.rectangles, shape)
   claim region.lists_inward_corners(result.inward_corners, shape)
   claim region.lists_joining_cuts(result.joining_cuts, shape)
   claim certificate.is_largest(result.choices, result.joining_cuts)
@@ -60,12 +62,31 @@ pub fn Partition.of(shape: Shape, preferred: Direction) -> Partition {
     panic("the matching doesn't show that the most cuts were made")
   }
 
+  anchors = corners.anchors(rows.ledges, proof_only(shape))
+  if partition.rectangles.size != anchors.size - partition.choices.size {
+    panic("the number of rectangles isn't the least that the corners and cuts allow")
+  }
+
+  prove every others: List<Rectangle> {
+    if cover.covers_exactly(others, shape) { partition.rectangles.size <= others.size }
+  } by {
+    minimum.lower_bound(shape, others, anchors, partition.joining_cuts, partition.choices.size)
+  }
+
   cuts = partition.choices.size + partition.single_cuts()
   if partition.rectangles.size != partition.pieces + cuts - partition.holes {
     panic("the counts don't add up to the number of rectangles")
   }
 
   partition
+}
+
+// A preference never costs a rectangle.
+pub proof fn preference_is_free(shape: Shape) {
+  claim if Partition.of(shape, :horizontal) returns across
+      and Partition.of(shape, :vertical) returns upright {
+    across.rectangles.size == upright.rectangles.size
+  }
 }
 
 // An answer that has yet to be checked. Nothing is proved about how it's found.
