@@ -10,6 +10,7 @@ import ./cover
 import ./geometry { Cut, Direction, Point, Rectangle }
 import ./matching { Choice }
 import ./minimum
+import ./nesting
 import ./region
 import ./shape { Shape }
 import ./survey { Survey, lists_horizontal_cuts }
@@ -30,6 +31,8 @@ pub data Partition {
 pub fn Partition.of(shape: Shape, preferred: Direction) -> Partition {
   claim cover.covers_exactly(result.rectangles, shape)
   claim minimum.is_fewest(result.rectangles, shape)
+  claim result.holes == shape.outlines.count(outline => nesting.is_hole(shape, outline))
+  claim result.pieces == shape.outlines.size - result.holes
   claim region.lists_inward_corners(result.inward_corners, shape)
   claim region.lists_joining_cuts(result.joining_cuts, shape)
   claim certificate.is_largest(result.choices, result.joining_cuts)
@@ -45,10 +48,11 @@ pub fn Partition.of(shape: Shape, preferred: Direction) -> Partition {
     :vertical => solve(columns, rows).transposed()
   }
 
+  holes = nesting.count_holes(shape, rows.ledges)
   partition = Partition {
     rectangles: rectangles.sorted_by(rectangle => (rectangle.low.y, rectangle.low.x)),
-    pieces: rows.pieces,
-    holes: rows.holes,
+    pieces: shape.outlines.size - holes,
+    holes,
     inward_corners: corners.inward_corners(rows.ledges, proof_only(shape)),
     joining_cuts,
     choices,

@@ -3,7 +3,7 @@ import ./geometry { Block, Point, Square }
 import ./region { crossed_below, is_inside }
 import ./shape { Shape }
 
-pub data Side { left: Point, right: Point, line: Int } where left.y == right.y, left.x < right.x
+pub data Side { left: Point, right: Point } where left.y == right.y, left.x < right.x
 
 // The sides are in order of y and then x, and a square is inside if it's above an odd number.
 pub spec fn lists_sides(sides: [Side], shape: Shape) -> Bool {
@@ -64,9 +64,7 @@ fn horizontal_edges(shape: Shape) -> List<Side> {
     }
 
     span = Block.spanning(edge.from, edge.to)
-    if edge.from.y == edge.to.y {
-      parts.push(Side { left: span.low, right: span.high, line: edge.line })
-    }
+    if edge.from.y == edge.to.y { parts.push(Side { left: span.low, right: span.high }) }
   }
 
   parts

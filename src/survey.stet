@@ -1,5 +1,5 @@
-// Sweeps a shape from the bottom up, to find its inward corners, its holes, and the horizontal cuts
-// that would join two inward corners.
+// Sweeps a shape from the bottom up, to find its inward corners, and the horizontal cuts that would
+// join two inward corners.
 part proofs/survey
 
 import sorted
@@ -21,8 +21,6 @@ pub data Corner { point: Point, is_inward: Bool }
 pub data Survey {
   ledges: List<Ledge> = [],  // These and the cuts are in order of y, and then of x.
   cuts: List<Cut> = [],
-  pieces: Int = 0,
-  holes: Int = 0,
 }
 
 // The ledge runs from one corner of the shape to the next, and all that it says of them is true.
@@ -66,7 +64,7 @@ pub fn Survey.of(shape: Shape) -> Survey {
   claim lists_horizontal_cuts(result.cuts, shape)
 
   sides = horizontal_sides(shape)
-  var survey = Survey {}, walls = Walls {}, outlines_seen = Set<Int>()
+  var survey = Survey {}, walls = Walls {}
   for at, side in sides {
     invariant are_walls(walls, sides[..at])
     invariant are_ledges(survey.ledges, sides[..at], shape)
@@ -78,11 +76,6 @@ pub fn Survey.of(shape: Shape) -> Survey {
     spec earlier = walls
     ledge = walls.pass(side, starts_inside)
     proof pass_is_right(shape, sides, at, earlier, walls, ledge)
-
-    // The sweep meets an outline at its bottom, which is a floor unless the outline is a hole.
-    if outlines_seen.add(side.line) {
-      if ledge.is_floor { survey.pieces += 1 } else { survey.holes += 1 }
-    }
 
     proof gap_before(shape, sides, at, earlier, nearest)
     spec earlier_cuts = survey.cuts

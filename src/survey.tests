@@ -1,10 +1,12 @@
 import ./corners
+import ./nesting
 
 fn describe(input: Str) -> Text {
   shape = Shape.read(input)
   survey = Survey.of(shape)
   inward = corners.inward_corners(survey.ledges, proof_only(shape)).size
-  counts = "{inward} inward, {survey.pieces} pieces, {survey.holes} holes"
+  holes = nesting.count_holes(shape, survey.ledges)
+  counts = "{inward} inward, {shape.outlines.size - holes} pieces, {holes} holes"
   "{counts}: {survey.cuts.map(cut => "{cut}").join("; ")}"
 }
 

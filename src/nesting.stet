@@ -1,0 +1,73 @@
+// Tells which of a shape's outlines are holes. Each of the rest goes round a piece.
+import ./geometry { Point }
+import ./outlines { Outline }
+import ./region { crossed, is_inside }
+import ./shape { Shape, edges_of }
+import ./sides { is_before }
+import ./survey { Ledge, is_ledge, lists_ledges }
+
+// A hole lies inside an odd number of outlines. Outlines never touch, so those are the ones that go
+// round the square below and to the left of its lowest point.
+pub spec fn is_hole(shape: Shape, outline: Outline) -> Bool {
+  any point: Point {
+    is_lowest(outline, point) and depth(shape.outlines, point.x - 1, point.y - 1) % 2 == 1
+  }
+}
+
+// How many outlines go round the square.
+spec fn depth(outlines: [Outline], x: Int, y: Int) -> Int {
+  outlines.count(outline => crossed(outline.edges, x, y) % 2 == 1)
+}
+
+spec fn is_lowest(outline: Outline, point: Point) -> Bool {
+  (any edge in outline.edges { edge.from == point })
+    and every edge in outline.edges { not is_before(edge.from, point) }
+}
+
+pub fn count_holes(shape: Shape, ledges: [Ledge]) -> Int {
+  proved require lists_ledges(ledges, shape)
+  claim result == shape.outlines.count(outline => is_hole(shape, outline))
+
+  var holes = 0
+  for at, outline in shape.outlines {
+    invariant holes == shape.outlines[..at].count(done => is_hole(shape, done))
+
+    if begins_inward(outline, ledges, proof_only(shape)) { holes += 1 }
+  }
+
+  holes
+}
+
+// An outline's lowest corner is inward just when the shape lies outside it.
+fn begins_inward(outline: Outline, ledges: [Ledge], shape: ProofOnly<Shape>) -> Bool {
+  proved require lists_ledges(ledges, shape)
+  claim result == is_hole(shape, outline)
+
+  lowest = lowest_point(outline)
+  ledge = ledges[
+    ledges.partition_point(ledge => (ledge.left.point.y, ledge.left.point.x) < (lowest.y, lowest.x))
+  ]
+  if ledge.left.point != lowest { panic("an outline's lowest point begins a ledge") }
+  prove is_ledge(shape, ledge)
+  prove every point: Point {
+    if is_lowest(outline, point) { point == lowest }
+  }
+
+  proof depth_by_edges(shape.outlines, lowest.x - 1, lowest.y - 1)
+  prove ledge.left.is_inward == (depth(shape.outlines, lowest.x - 1, lowest.y - 1) % 2 == 1)
+  ledge.left.is_inward
+}
+
+fn lowest_point(outline: Outline) -> Point {
+  claim is_lowest(outline, result)
+
+  lowest =
+    outline.edges.min_by(edge => (edge.from.y, edge.from.x)) else panic("an outline has edges")
+  lowest.from
+}
+
+proof fn depth_by_edges(outlines: [Outline], x: Int, y: Int) {
+  claim depth(outlines, x, y) % 2 == crossed(edges_of(outlines), x, y) % 2
+
+  if outlines.size > 0 { depth_by_edges(outlines[..outlines.size - 1], x, y) }
+}
