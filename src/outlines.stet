@@ -1,5 +1,8 @@
 // Reads outlines from text. Each line is one closed outline, such as `0,0 4,0 4,3 0,3`.
 import ./geometry { Edge, Point }
+import ./syntax {
+  after, draws, is_blank, is_right_angled, is_valid, joins, lines_of, spells, spells_all,
+}
 
 const byte_order_mark = "\u{feff}"
 const excerpt_bytes = 60
@@ -34,20 +37,72 @@ pub BadLine is Shown {
   }
 }
 
-// Fails with the first line that's bad.
+// Each line that isn't blank draws one of the outlines, in order.
+pub spec fn are_drawn(outlines: [Outline], lines: [[u8]]) -> Bool {
+  line = lines.last() else return outlines.size == 0
+  earlier = lines[..lines.size - 1]
+  if is_blank(line) { return are_drawn(outlines, earlier) }
+  outline = outlines.last() else return false
+  draws(line, lines.size, outline.edges) and are_drawn(outlines[..outlines.size - 1], earlier)
+}
+
+pub spec fn is_first_bad_line(number: Int, lines: [[u8]]) -> Bool {
+  lines.find_where(line => not is_valid(line)) == number - 1
+}
+
 pub fn read_outlines(input: [u8]) -> List<Outline> {
+  spec lines = lines_of(input)
+  claim succeeds == every text in lines { is_valid(text) }
+  claim if succeeds { are_drawn(result, lines) }
+  claim if fails BadLine(bad) { is_first_bad_line(bad.line, lines) }
+
   var outlines = List<Outline>(), line = 0
   for text in (input.strip_prefix(byte_order_mark) else input).split('\n') {
-    line += 1
-    (content, _) = text.cut('#')
-    points = content.words().map(word => {
-      read_point(word) else fail BadLine { line, problem: :not_a_point(excerpt(word)) }
-    })
+    invariant 0 <= line <= lines.size and _rest.remaining() == lines[line..]
+    invariant every earlier in lines[..line] { is_valid(earlier) }
+    invariant are_drawn(outlines, lines[..line])
 
-    if not points.is_empty() { outlines.push(Outline.through(points, line)) }
+    prove line < lines.size and text == lines[line]
+    line += 1
+    spec earlier_outlines = outlines
+    if read_line(text, line) is some(outline) { outlines.push(outline) }
+    proof one_more_line(earlier_outlines, outlines, lines, line - 1)
   }
 
   outlines
+}
+
+// Returns none if the line is blank.
+fn read_line(text: [u8], line: Int) -> Outline? {
+  claim succeeds == is_valid(text)
+  claim if succeeds {
+    if result is some(outline) {
+      not is_blank(text) and draws(text, line, outline.edges)
+    } else {
+      is_blank(text)
+    }
+  }
+
+  claim if fails BadLine(bad) { bad.line == line }
+
+  points = read_points(text, line)
+  prove every others: List<Point> {
+    if spells_all(text, others) { others == points }
+  }
+
+  if points.is_empty() { none } else { Outline.through(points, line) }
+}
+
+fn read_points(text: [u8], line: Int) -> List<Point> {
+  claim if succeeds { spells_all(text, result) }
+  claim if fails BadLine(bad) {
+    bad.line == line and every points: List<Point> { not spells_all(text, points) }
+  }
+
+  (content, _) = text.cut('#')
+  content.words().map(word => {
+    read_point(word) else fail BadLine { line, problem: :not_a_point(excerpt(word)) }
+  })
 }
 
 // A file of the wrong kind may be one huge word, which would flood the terminal.
@@ -57,6 +112,8 @@ fn excerpt(word: [u8]) -> Text {
 }
 
 fn read_point(word: [u8]) -> Point? {
+  claim every point: Point { (result == point) == spells(word, point) }
+
   (x, rest) = word.cut(',')
   y = try rest
   Point { x: try x.to_int(), y: try y.to_int() }
@@ -65,8 +122,22 @@ fn read_point(word: [u8]) -> Point? {
 // Joins each point to the next, and the last to the first. A point that's repeated adds no edge, so
 // an outline may end with its first point.
 fn Outline.through(points: [Point], line: Int) -> Outline {
+  claim succeeds == is_right_angled(points)
+  claim if succeeds { joins(result.edges, points, points.size) }
+  claim if succeeds {
+    every edge in result.edges { edge.line == line }
+  }
+
+  claim if fails BadLine(bad) { bad.line == line }
+
   var edges = List<Edge>()
   for at, from in points {
+    invariant joins(edges, points, at)
+    invariant every edge in edges { edge.line == line }
+    invariant every i in 0..at {
+      points[i].x == after(points, i).x or points[i].y == after(points, i).y
+    }
+
     invariant is_path(edges)
     invariant if at > 0 {
       (edges.first()?.from else points[at % points.size]) == points[0]
@@ -75,6 +146,7 @@ fn Outline.through(points: [Point], line: Int) -> Outline {
     invariant if edges.last() is some(last) { last.to == points[at % points.size] }
 
     to = points[(at + 1) % points.size]
+    prove to == after(points, at)
     if from == to { continue }
     if from.x != to.x and from.y != to.y { fail BadLine { line, problem: :slanted(from, to) } }
     edges.push(Edge { from, to, line })
@@ -82,4 +154,17 @@ fn Outline.through(points: [Point], line: Int) -> Outline {
 
   if edges.size < 4 { fail BadLine { line, problem: :too_few_corners } }
   Outline { edges }
+}
+
+proof fn one_more_line(before: [Outline], now: [Outline], lines: [[u8]], at: Int) {
+  require 0 <= at < lines.size, are_drawn(before, lines[..at])
+  require if is_blank(lines[at]) {
+    now == before
+  } else {
+    now.size > 0
+      and now[..now.size - 1] == before
+      and draws(lines[at], at + 1, now[now.size - 1].edges)
+  }
+
+  claim are_drawn(now, lines[..at + 1])
 }

@@ -3,8 +3,9 @@
 part proofs/shape
 
 import ./geometry { Block, Edge, Point }
-import ./outlines { Outline, is_path, read_outlines }
+import ./outlines { BadLine, Outline, are_drawn, is_first_bad_line, is_path, read_outlines }
 import ./overlap
+import ./syntax { lines_of }
 
 pub type Shape { pub readonly outlines: List<Outline> }
   // No outline touches or crosses itself or another.
@@ -44,10 +45,33 @@ pub Touch is Shown {
   }
 }
 
-pub fn Shape.read(input: [u8]) -> Shape {
-  outlines = read_outlines(input)
-  if outlines.is_empty() { fail NoOutline {} }
-  Shape.of(outlines)
+// At least two edges come to the point, and they're on the lines that are named.
+spec fn is_real(touch: Touch, edges: [Edge]) -> Bool {
+  any j in 0..edges.size {
+    passes(edges[j], touch.point) and edges[j].line == touch.second_line and any i in 0..j {
+      passes(edges[i], touch.point) and edges[i].line == touch.first_line
+    }
+  }
+}
+
+pub fn Shape.read(input: [u8]) -> Shape fails BadLine | NoOutline | Touch {
+  spec lines = lines_of(input)
+  claim if succeeds {
+    are_drawn(result.outlines, lines) and result.outlines.size > 0
+  }
+
+  // These are its only failures, so an input is never refused without a true reason.
+  claim if fails BadLine(bad) { is_first_bad_line(bad.line, lines) }
+  claim if fails NoOutline(_) { are_drawn([], lines) }
+  claim if fails Touch(touch) {
+    any outlines: List<Outline> {
+      are_drawn(outlines, lines) and is_real(touch, edges_of(outlines))
+    }
+  }
+
+  drawn = read_outlines(input)
+  if drawn.is_empty() { fail NoOutline {} }
+  Shape.of(drawn)
 }
 
 fn Shape.of(take outlines: List<Outline>) -> Shape {
@@ -55,6 +79,7 @@ fn Shape.of(take outlines: List<Outline>) -> Shape {
 
   // Outlines are only refused if they do touch, at the point that's named.
   claim if fails Touch(touch) { visits(edges_of(old outlines), touch.point) >= 2 }
+  claim if fails Touch(touch) { is_real(touch, edges_of(old outlines)) }
 
   edges = outlines.flat_map(outline => outline.edges)
   if overlap.shared_point(edges.map(edge => trail(edge))) is some(point) {

@@ -1,0 +1,61 @@
+// What the claims mean by an input's lines, points and outlines. None of this is built.
+import ./geometry { Edge, Point }
+
+pub spec fn lines_of(input: [u8]) -> [[u8]] {
+  byte_order_mark: [u8] = [0xef, 0xbb, 0xbf]
+  (if input.starts_with(byte_order_mark) { input[3..] } else { input }).parts('\n')
+}
+
+// A comment runs from # to the end of its line.
+pub spec fn words_of(line: [u8]) -> [[u8]] { line.cut('#').0.word_list() }
+
+pub spec fn spells(word: [u8], point: Point) -> Bool {
+  word.cut(',') is (x, some(y)) and parsed_int(x) == point.x and parsed_int(y) == point.y
+}
+
+pub spec fn spells_all(line: [u8], points: [Point]) -> Bool {
+  words_of(line).size == points.size
+    and every i in 0..points.size { spells(words_of(line)[i], points[i]) }
+}
+
+// The last point leads back to the first.
+pub spec fn after(points: [Point], at: Int) -> Point {
+  require 0 <= at < points.size
+
+  if at + 1 < points.size { points[at + 1] } else { points[0] }
+}
+
+// The positions, before `end`, of the points that the next one doesn't just repeat.
+pub spec fn moves(points: [Point], end: Int) -> [Int] {
+  require 0 <= end <= points.size
+
+  range_list(0, end).filter(at => 0 <= at < points.size and points[at] != after(points, at))
+}
+
+pub spec fn is_right_angled(points: [Point]) -> Bool {
+  moves(points, points.size).size >= 4 and every at in 0..points.size {
+    points[at].x == after(points, at).x or points[at].y == after(points, at).y
+  }
+}
+
+// There's an edge from each point to the next that differs, in order, and no other.
+pub spec fn joins(edges: [Edge], points: [Point], end: Int) -> Bool {
+  require 0 <= end <= points.size
+
+  edges.size == moves(points, end).size and every i, at in moves(points, end) {
+    0 <= at < points.size and edges[i].from == points[at] and edges[i].to == after(points, at)
+  }
+}
+
+pub spec fn is_blank(line: [u8]) -> Bool { words_of(line).size == 0 }
+
+pub spec fn is_valid(line: [u8]) -> Bool {
+  is_blank(line) or any points: List<Point> { spells_all(line, points) and is_right_angled(points) }
+}
+
+// The edges are those that the line with this number draws.
+pub spec fn draws(line: [u8], number: Int, edges: [Edge]) -> Bool {
+  (every edge in edges { edge.line == number }) and any points: List<Point> {
+    spells_all(line, points) and joins(edges, points, points.size)
+  }
+}
