@@ -16,11 +16,22 @@ pub spec fn can_make(cuts: [Cut], found: [Cut]) -> Bool {
     and every point: Point { cuts.count(cut => cut.has(point)) <= 1 }
 }
 
+// The choices name every cut that was found, with no room for a repeat, and matched cuts meet.
+pub spec fn is_matching(choices: [Choice], found: [Cut]) -> Bool {
+  choices.size + choices.count(choice => choice.rival is not none) == found.size
+    and (every cut in found {
+      any choice in choices { offers(choice, cut) }
+    })
+    and every choice in choices { rival_meets(choice) }
+}
+
 // Every cut that was found has to be in some choice, and a choice's two cuts have to meet. Then any
 // set of cuts that never meet has at most one from each choice.
 pub fn proves_largest(choices: [Choice], found: [Cut]) -> Bool {
   claim if result { is_largest(choices, found) }
+  claim if result { is_matching(choices, found) }
 
+  if choices.size + choices.count(choice => choice.rival is not none) != found.size { return false }
   made = choices.map(choice => choice.made)
   found_set = Set.of(found)
   if not made.all(cut => found_set.has(cut)) or overlap.shared_point(made) is not none {

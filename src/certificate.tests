@@ -38,3 +38,16 @@ test "cuts that meet don't pass" {
 test "a cut that wasn't found doesn't pass" {
   expect not passes([(low_rail, post), (high_rail, none), (far, none), (cut(7, 0, 7, 1), none)])
 }
+
+test "a cut that's matched twice doesn't pass" {
+  expect not passes([(low_rail, post), (high_rail, post), (far, none)])
+}
+
+test "a rival that wasn't found doesn't pass" {
+  expect not passes([(low_rail, post), (high_rail, none), (far, cut(4, 0, 6, 0))])
+}
+
+test "a wrong set doesn't pass just because it names as many cuts as were found" {
+  expect not passes([(post, low_rail), (far, cut(4, 0, 6, 0))])
+  expect not passes([(low_rail, post), (high_rail, none), (cut(7, 0, 7, 1), none)])
+}

@@ -46,6 +46,13 @@ pub Block is Shown {
 }
 
 pub fn Block.meets(self, other: Block) -> Bool {
+  // Blocks meet just when they share a point, and then this is one.
+  spec common = Point { x: max(@low.x, other.low.x), y: max(@low.y, other.low.y) }
+  claim result == (@has(common) and other.has(common))
+  claim every point: Point {
+    if @has(point) and other.has(point) { result }
+  }
+
   @low.x <= other.high.x
     and other.low.x <= @high.x
     and @low.y <= other.high.y

@@ -36,6 +36,7 @@ pub fn Partition.of(shape: Shape, preferred: Direction) -> Partition {
   claim region.lists_inward_corners(result.inward_corners, shape)
   claim region.lists_joining_cuts(result.joining_cuts, shape)
   claim certificate.is_largest(result.choices, result.joining_cuts)
+  claim certificate.is_matching(result.choices, result.joining_cuts)
   claim result.rectangles.size
     == result.inward_corners.size - result.choices.size + result.pieces - result.holes
 
