@@ -22,7 +22,7 @@ pub data Partition {
   holes: Int,
   inward_corners: List<Point>,
   joining_cuts: List<Cut>,
-  choices: List<Choice>,  // There's one for each joining cut that's made.
+  choices: List<Choice>,  // There's one for each joining cut that's made, in the same order.
 }
 
 // Of the largest sets of joining cuts, the one with the most in the preferred direction is made,
@@ -56,7 +56,7 @@ pub fn Partition.of(shape: Shape, preferred: Direction) -> Partition {
     holes,
     inward_corners: corners.inward_corners(rows.ledges, proof_only(shape)),
     joining_cuts,
-    choices,
+    choices: choices.sorted_by(choice => (choice.made.low.y, choice.made.low.x)),
   }
 
   if not cover.is_exact_cover(partition.rectangles, shape) {
@@ -103,7 +103,7 @@ fn solve(rows: Survey, columns: Survey) -> Plan {
   made = choices.map(choice => choice.made)
   Plan {
     rectangles: tiling.tile(rows.ledges, made.filter(cut => cut.low.x == cut.high.x)),
-    choices,
+    choices: choices.sorted_by(choice => (choice.made.low.y, choice.made.low.x)),
   }
 }
 

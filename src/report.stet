@@ -1,9 +1,17 @@
 // Writes a partition as text: its rectangles, and then the counts behind their number.
+import ./layout
 import ./partition { Partition }
 
 pub fn render(partition: Partition, lists_cuts: Bool = false) -> Text {
+  claim result == layout.report_text(partition, lists_cuts)
+
   var text = ""
-  for rectangle in partition.rectangles { text.add("rectangle {rectangle.low} {rectangle.high}\n") }
+  for at, rectangle in partition.rectangles {
+    invariant text == layout.rectangle_lines(partition.rectangles[..at])
+
+    text.add("rectangle {rectangle.low} {rectangle.high}\n")
+  }
+
   if lists_cuts and not partition.choices.is_empty() { text.add("\n{cut_list(partition)}") }
   text.add("\n{evidence(partition)}\n")
   text
@@ -11,8 +19,10 @@ pub fn render(partition: Partition, lists_cuts: Bool = false) -> Text {
 
 // Every joining cut that was found appears once, so a reader can check the matching by hand.
 fn cut_list(partition: Partition) -> Text {
+  claim result == layout.cut_lines(partition.choices)
+
   var text = ""
-  for choice in partition.choices.sorted_by(choice => (choice.made.low.y, choice.made.low.x)) {
+  for choice in partition.choices {
     match choice.rival {
       some(rival) => text.add("cut {choice.made} instead of {rival}\n")
       none => text.add("cut {choice.made}\n")
@@ -23,6 +33,8 @@ fn cut_list(partition: Partition) -> Text {
 }
 
 fn evidence(partition: Partition) -> Text {
+  claim result == layout.count_lines(partition)
+
   pairs = partition.choices.count(choice => choice.rival is not none)
   """
     pieces: {partition.pieces}
@@ -44,5 +56,7 @@ fn formula(partition: Partition) -> Text {
 
 // Unlike `with_noun`, this puts no commas in the number, since a comma marks a point.
 fn counted(count: Int, noun: Str) -> Text {
+  claim result == layout.amount(count, noun)
+
   if count == 1 { "1 {noun}" } else { "{count} {noun}s" }
 }
