@@ -3,9 +3,12 @@ import cli
 import io
 import system
 import ./geometry { Direction }
-import ./partition { Partition }
+import ./layout { report_text }
+import ./outlines { are_drawn }
+import ./partition { Partition, is_right }
 import ./report
 import ./shape { Shape }
+import ./syntax { lines_of }
 
 // Divides a right-angled shape into the fewest rectangles. Each line of FILE, or of standard input,
 // is an outline such as "0,0 4,0 4,3 0,3". An outline inside another is a hole.
@@ -23,7 +26,18 @@ const exit_output_lost: u8 = 3
 
 fn read_input(file: cli.FileOrDash?) -> List<u8> { io.reader_or_stdin(file?.path()).read_all() }
 
+// The output is the report of a right partition of the shape that the input draws.
+spec fn answers(output: [u8], input: [u8], lists_cuts: Bool) -> Bool {
+  any shape: Shape, solved: Partition {
+    are_drawn(shape.outlines, lines_of(input))
+      and is_right(solved, shape)
+      and output == report_text(solved, lists_cuts)
+  }
+}
+
 fn answer(input: [u8], options: Options) -> Text {
+  claim if succeeds { answers(result, input, options.cuts) }
+
   report.render(Partition.of(Shape.read(input), options.prefer), lists_cuts: options.cuts)
 }
 
@@ -34,6 +48,19 @@ fn complain(exit_code: u8, message: Str) -> u8 {
 
 fn main() -> u8 {
   options = cli.read<Options>("rectangles") catch e { return cli.report(e) }
+  run(options)
+}
+
+fn run(options: Options) -> u8 {
+  // It only exits with 0 once it has printed the answer to what it read, and nothing else.
+  claim if result == 0 {
+    any read_input(_) returned input {
+      io.printed() is some(output) and answers(output, input, options.cuts)
+    }
+  }
+
+  claim if result == exit_refused or result == exit_unreadable { io.printed() == "" }
+
   input = read_input(options.file) catch e { return complain(exit_unreadable, "{e}") }
   output = answer(input, options) catch e { return complain(exit_refused, "{e}") }
   io.with_stdout(print => print(output)) catch e {

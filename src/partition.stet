@@ -25,20 +25,24 @@ pub data Partition {
   choices: List<Choice>,  // There's one for each joining cut that's made, in the same order.
 }
 
+pub spec fn is_right(partition: Partition, shape: Shape) -> Bool {
+  cover.covers_exactly(partition.rectangles, shape)
+    and minimum.is_fewest(partition.rectangles, shape)
+    and partition.holes == shape.outlines.count(outline => nesting.is_hole(shape, outline))
+    and partition.pieces == shape.outlines.size - partition.holes
+    and region.lists_inward_corners(partition.inward_corners, shape)
+    and region.lists_joining_cuts(partition.joining_cuts, shape)
+    and certificate.is_largest(partition.choices, partition.joining_cuts)
+    and certificate.is_matching(partition.choices, partition.joining_cuts)
+    and partition.rectangles.size
+      == partition.inward_corners.size - partition.choices.size + partition.pieces - partition.holes
+}
+
 // Of the largest sets of joining cuts, the one with the most in the preferred direction is made,
 // and all the single cuts run that way. The answer is checked before it's returned, so that a bug
 // can't go unnoticed.
 pub fn Partition.of(shape: Shape, preferred: Direction) -> Partition {
-  claim cover.covers_exactly(result.rectangles, shape)
-  claim minimum.is_fewest(result.rectangles, shape)
-  claim result.holes == shape.outlines.count(outline => nesting.is_hole(shape, outline))
-  claim result.pieces == shape.outlines.size - result.holes
-  claim region.lists_inward_corners(result.inward_corners, shape)
-  claim region.lists_joining_cuts(result.joining_cuts, shape)
-  claim certificate.is_largest(result.choices, result.joining_cuts)
-  claim certificate.is_matching(result.choices, result.joining_cuts)
-  claim result.rectangles.size
-    == result.inward_corners.size - result.choices.size + result.pieces - result.holes
+  claim is_right(result, shape)
 
   turned = shape.transposed()
   (rows, columns) = (Survey.of(shape), Survey.of(turned))
