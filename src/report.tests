@@ -77,6 +77,32 @@ fn expect_every_cut_listed(map: TileMap, output: Str) {
   expect choices.size == count_of(output, "joining cuts made")
 }
 
+// The rectangles are split all along each cut that's listed as made. Any other split is a single
+// cut, so it has to run in the preferred direction.
+fn expect_cuts_made(map: TileMap, output: Str, preferred: Direction) {
+  rectangles = lines_after(output, "rectangle ").map(line => numbers(line))
+  made = lines_after(output, "cut ").map(line => numbers(line))
+  for y in 0..map.height {
+    for x in 0..map.width {
+      for (direction, dx, dy) in [(Direction.horizontal, 1, 0), (:vertical, 0, 1)] {
+        if not map.has(x, y) or not map.has(x - dy, y - dx) { continue }
+        is_split = rectangle_at(rectangles, x, y) != rectangle_at(rectangles, x - dy, y - dx)
+        is_on_cut =
+          made.any(cut => cut[0] <= x and x + dx <= cut[2] and cut[1] <= y and y + dy <= cut[3])
+        expect is_split == is_on_cut or (is_split and direction == preferred)
+      }
+    }
+  }
+}
+
+fn rectangle_at(rectangles: [List<Int>], x: Int, y: Int) -> Int? {
+  rectangles.find_where(box => box[0] <= x < box[2] and box[1] <= y < box[3])
+}
+
+fn expect_in_order(lines: [Text]) {
+  expect lines.map(line => numbers(line)).is_sorted_by(ends => (ends[1], ends[0]))
+}
+
 fn expect_model_agrees(map: TileMap, grid: Grid, edit rng: random.Rng) {
   fewest = map.fewest_rectangles()
   for preferred in Direction.all {
@@ -84,6 +110,9 @@ fn expect_model_agrees(map: TileMap, grid: Grid, edit rng: random.Rng) {
     expect_exact_cover(map, output)
     expect_true_counts(map, output)
     expect_every_cut_listed(map, output)
+    expect_cuts_made(map, output, preferred)
+    expect_in_order(lines_after(output, "rectangle "))
+    expect_in_order(lines_after(output, "cut "))
     expect count_of(output, "minimum") == fewest
   }
 }
