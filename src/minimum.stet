@@ -7,12 +7,12 @@
 part proofs/minimum
 
 import ./certificate { can_make }
-import ./cover { covers, covers_exactly }
-import ./geometry { Block, Cut, Point, Rectangle }
+import ./cover { covers_exactly }
+import ./geometry { Cut, Point, Rectangle }
 import ./region {
   is_inside, is_inward, is_joining, lists_joining_cuts, runs_across, runs_up, squares_around,
 }
-import ./shape { Shape, edges_of }
+import ./shape { Shape }
 
 // No rectangles that cover the shape exactly are fewer than these.
 pub spec fn is_fewest(rectangles: [Rectangle], shape: Shape) -> Bool {
@@ -48,6 +48,5 @@ pub proof fn lower_bound(
 
   spec made = joining_cuts.filter(cut => is_made(rectangles, cut))
   made_cuts_never_meet(shape, rectangles, joining_cuts, made)
-  prove made.size <= most_cuts
   count_anchors(shape, rectangles, anchors, made)
 }

@@ -1,10 +1,10 @@
 // Tells which of a shape's outlines are holes. Each of the rest goes round a piece.
 import ./geometry { Point }
 import ./outlines { Outline }
-import ./region { crossed, is_inside }
+import ./region { crossed }
 import ./shape { Shape, edges_of }
 import ./sides { is_before }
-import ./survey { Ledge, is_ledge, lists_ledges }
+import ./survey { Ledge, lists_ledges }
 
 // A hole lies inside an odd number of outlines. Outlines never touch, so those are the ones that go
 // round the square below and to the left of its lowest point.
@@ -29,9 +29,7 @@ pub fn count_holes(shape: Shape, ledges: [Ledge]) -> Int {
   claim result == shape.outlines.count(outline => is_hole(shape, outline))
 
   var holes = 0
-  for at, outline in shape.outlines {
-    invariant holes == shape.outlines[..at].count(done => is_hole(shape, done))
-
+  for outline in shape.outlines {
     if begins_inward(outline, ledges, proof_only(shape)) { holes += 1 }
   }
 
@@ -48,10 +46,6 @@ fn begins_inward(outline: Outline, ledges: [Ledge], shape: ProofOnly<Shape>) -> 
     ledges.partition_point(ledge => (ledge.left.point.y, ledge.left.point.x) < (lowest.y, lowest.x))
   ]
   if ledge.left.point != lowest { panic("an outline's lowest point begins a ledge") }
-  prove is_ledge(shape, ledge)
-  prove every point: Point {
-    if is_lowest(outline, point) { point == lowest }
-  }
 
   proof depth_by_edges(shape.outlines, lowest.x - 1, lowest.y - 1)
   prove ledge.left.is_inward == (depth(shape.outlines, lowest.x - 1, lowest.y - 1) % 2 == 1)

@@ -62,11 +62,8 @@ pub fn read_outlines(input: [u8]) -> List<Outline> {
     invariant every earlier in lines[..line] { is_valid(earlier) }
     invariant are_drawn(outlines, lines[..line])
 
-    prove line < lines.size and text == lines[line]
     line += 1
-    spec earlier_outlines = outlines
     if read_line(text, line) is some(outline) { outlines.push(outline) }
-    proof one_more_line(earlier_outlines, outlines, lines, line - 1)
   }
 
   outlines
@@ -86,9 +83,6 @@ fn read_line(text: [u8], line: Int) -> Outline? {
   claim if fails BadLine(bad) { bad.line == line }
 
   points = read_points(text, line)
-  prove every others: List<Point> {
-    if spells_all(text, others) { others == points }
-  }
 
   if points.is_empty() { none } else { Outline.through(points, line) }
 }
@@ -133,7 +127,6 @@ fn Outline.through(points: [Point], line: Int) -> Outline {
   var edges = List<Edge>()
   for at, from in points {
     invariant joins(edges, points, at)
-    invariant every edge in edges { edge.line == line }
     invariant every i in 0..at {
       points[i].x == after(points, i).x or points[i].y == after(points, i).y
     }
@@ -154,17 +147,4 @@ fn Outline.through(points: [Point], line: Int) -> Outline {
 
   if edges.size < 4 { fail BadLine { line, problem: :too_few_corners } }
   Outline { edges }
-}
-
-proof fn one_more_line(before: [Outline], now: [Outline], lines: [[u8]], at: Int) {
-  require 0 <= at < lines.size, are_drawn(before, lines[..at])
-  require if is_blank(lines[at]) {
-    now == before
-  } else {
-    now.size > 0
-      and now[..now.size - 1] == before
-      and draws(lines[at], at + 1, now[now.size - 1].edges)
-  }
-
-  claim are_drawn(now, lines[..at + 1])
 }

@@ -24,7 +24,6 @@ pub fn shared_point(blocks: [Block]) -> Point? {
     if skyline.add(block) is some(other) {
       point = Point { x: max(block.low.x, other.low.x), y: block.low.y }
       prove rising[..at].count(done => done.has(point)) >= 1
-      prove rising.count(done => done.has(point)) >= 2
       return point
     }
 

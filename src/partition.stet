@@ -135,9 +135,7 @@ proof fn both_directions(shape: Shape, turned: Shape, rows: [Cut], columns: [Cut
     verticals.has(cut) == (region.is_joining(shape, cut) and cut.low.y != cut.high.y)
   } by {
     region.joining_transposed(shape, turned, cut)
-    prove verticals.has(cut) == columns.has(cut.transposed())
   }
 
   prove verticals.all_distinct(cut => cut)
-  prove every cut in rows { not verticals.has(cut) }
 }

@@ -23,7 +23,7 @@ pub fn Shape.edges(self) -> List<Edge> {
 // next edge. Edges on the grid can't meet without sharing a grid point, so no other points matter.
 pub spec fn visits(edges: [Edge], point: Point) -> Int { edges.count(edge => passes(edge, point)) }
 
-pub spec fn passes(edge: Edge, point: Point) -> Bool {
+spec fn passes(edge: Edge, point: Point) -> Bool {
   (edge.from.x <= point.x <= edge.to.x or edge.to.x <= point.x <= edge.from.x)
     and (edge.from.y <= point.y <= edge.to.y or edge.to.y <= point.y <= edge.from.y)
     and point != edge.to

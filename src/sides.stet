@@ -30,7 +30,6 @@ pub fn horizontal_sides(shape: Shape) -> List<Side> {
   parts = horizontal_edges(shape).sorted_by(part => (part.left.y, part.left.x))
   var sides = List<Side>()
   for at, part in parts {
-    invariant are_in_order(sides)
     invariant every square: Square {
       below(sides, square.x, square.y) == below(parts[..at], square.x, square.y)
     }

@@ -6,7 +6,7 @@ import sorted
 import ./geometry { Block, Cut, Point, Square }
 import ./region { is_inside, is_inward, is_joining, runs_across }
 import ./shape { Shape }
-import ./sides { Side, are_in_order, below, horizontal_sides, is_before, lists_sides }
+import ./sides { Side, below, horizontal_sides, is_before, lists_sides }
 
 // A whole horizontal side of the shape, from one corner to the next.
 pub data Ledge {
@@ -66,7 +66,7 @@ pub fn Survey.of(shape: Shape) -> Survey {
   sides = horizontal_sides(shape)
   var survey = Survey {}, walls = Walls {}
   for at, side in sides {
-    invariant are_walls(walls, sides[..at])
+    invariant are_walls(walls, sides[..at])  // Each ledge and cut is read off the walls.
     invariant are_ledges(survey.ledges, sides[..at], shape)
     invariant are_cuts(survey.cuts, sides, at, shape)
 
@@ -78,7 +78,6 @@ pub fn Survey.of(shape: Shape) -> Survey {
     proof pass_is_right(shape, sides, at, earlier, walls, ledge)
 
     proof gap_before(shape, sides, at, earlier, nearest)
-    spec earlier_cuts = survey.cuts
     if ledge.left.is_inward
         and survey.ledges.last()?.right.point is some(previous)
         and previous.y == side.left.y
@@ -87,7 +86,6 @@ pub fn Survey.of(shape: Shape) -> Survey {
       survey.cuts.push(Block { low: previous, high: side.left })
     }
 
-    proof one_more_gap(shape, sides, at, earlier_cuts, survey.cuts)
     survey.ledges.push(ledge)
   }
 

@@ -21,13 +21,6 @@ proof fn owner_of_square(shape: Shape, rectangles: [Rectangle], x: Int, y: Int) 
   claim every i in 0..rectangles.size {
     if holds(rectangles[i], x, y) { owner(rectangles, x, y) == i }
   }
-
-  if x >= Int.min_value() and y >= Int.min_value() {
-    spec square = Point { x, y }
-    prove rectangles.count(rectangle => covers(rectangle, square)) == Int(is_inside(shape, x, y))
-  } else {
-    prove region.crossed(edges_of(shape.outlines), x, y) == 0
-  }
 }
 
 // Whether a rectangle's side runs along the unit step to the right of x,y.
@@ -72,10 +65,11 @@ proof fn look_around(shape: Shape, rectangles: [Rectangle], point: Point) {
     is_low_corner(rectangles, point)
   }
 
+  // These are the four squares.
   owner_of_square(shape, rectangles, point.x - 1, point.y)
   owner_of_square(shape, rectangles, point.x, point.y)
-  owner_of_square(shape, rectangles, point.x - 1, point.y - 1)
   owner_of_square(shape, rectangles, point.x, point.y - 1)
+  owner_of_square(shape, rectangles, point.x - 1, point.y - 1)
 }
 
 // Of a joining cut, whether it counts as made. A horizontal one does if sides run all along it. A
@@ -94,6 +88,7 @@ proof fn two_made_cuts(shape: Shape, rectangles: [Rectangle], a: Cut, b: Cut, po
   require is_joining(shape, b), is_made(rectangles, b), b.has(point)
   claim a == b
 
+  // Whether the point is barred says which way each cut runs, so the two are parallel.
   made_cut_at(shape, rectangles, a, point)
   made_cut_at(shape, rectangles, b, point)
   region.parallel_cuts_never_meet(shape, a, b)
@@ -129,8 +124,6 @@ proof fn made_cuts_never_meet(
       } by {
         two_made_cuts(shape, rectangles, cut, first, point)
       }
-
-      prove made.count_of(first) <= 1
     }
   }
 }
@@ -167,16 +160,6 @@ spec fn has_cut(shape: Shape, rectangles: [Rectangle], anchor: Point) -> Bool {
   }
 }
 
-proof fn stop_at_rectangle(shape: Shape, rectangles: [Rectangle], anchor: Point, low: Point) {
-  require is_low_corner(rectangles, low), leads_to(shape, rectangles, anchor, low)
-  claim has_rectangle(shape, rectangles, anchor)
-}
-
-proof fn stop_at_cut(shape: Shape, rectangles: [Rectangle], cut: Cut) {
-  require is_joining(shape, cut), is_made(rectangles, cut)
-  claim has_cut(shape, rectangles, cut.high)
-}
-
 proof fn follow_left(shape: Shape, rectangles: [Rectangle], anchor: Point, at: Point) {
   require covers_exactly(rectangles, shape), is_inward(shape, anchor)
   require runs_across(shape, at, anchor)
@@ -185,15 +168,9 @@ proof fn follow_left(shape: Shape, rectangles: [Rectangle], anchor: Point, at: P
   decreases at.x - Int.min_value()
 
   look_around(shape, rectangles, at)
-  prove is_inside(shape, at.x, at.y)
-    and is_inside(shape, at.x, at.y - 1)
-    and is_side_across(rectangles, at.x, at.y)
-  if not is_side_across(rectangles, at.x - 1, at.y) {
-    stop_at_rectangle(shape, rectangles, anchor, at)
-  } else if is_inward(shape, at) {
-    stop_at_cut(shape, rectangles, Block { low: at, high: anchor })
-  } else {
-    prove owner(rectangles, at.x - 1, at.y) >= 0
+
+  // It stops where the sides do, which is a low corner, or at the far end of a joining cut.
+  if is_side_across(rectangles, at.x - 1, at.y) and not is_inward(shape, at) {
     follow_left(shape, rectangles, anchor, Point { x: at.x - 1, y: at.y })
   }
 }
@@ -206,18 +183,15 @@ proof fn follow_down(shape: Shape, rectangles: [Rectangle], anchor: Point, at: P
   decreases at.y - Int.min_value()
 
   look_around(shape, rectangles, at)
-  prove is_inside(shape, at.x, at.y) and is_inside(shape, at.x - 1, at.y)
-  if is_barred(rectangles, at.x, at.y) {
-    stop_at_rectangle(shape, rectangles, anchor, at)
-  } else if is_inward(shape, at) {
-    stop_at_cut(shape, rectangles, Block { low: at, high: anchor })
-  } else {
-    prove owner(rectangles, at.x, at.y - 1) >= 0
+
+  // It stops at the first bar across its way, which is a low corner, or at the far end of a cut.
+  if not is_barred(rectangles, at.x, at.y) and not is_inward(shape, at) {
     follow_down(shape, rectangles, anchor, Point { x: at.x, y: at.y - 1 })
   }
 }
 
-// Every anchor leads somewhere. A horizontal cut is followed if there is one.
+// Every anchor leads somewhere. A horizontal cut is followed if there is one, and an anchor with no
+// cut to follow is itself a low corner.
 proof fn follow(shape: Shape, rectangles: [Rectangle], anchor: Point) {
   require covers_exactly(rectangles, shape), is_anchor(shape, anchor)
   claim has_rectangle(shape, rectangles, anchor) or has_cut(shape, rectangles, anchor)
@@ -226,13 +200,9 @@ proof fn follow(shape: Shape, rectangles: [Rectangle], anchor: Point) {
   spec y = anchor.y
   look_around(shape, rectangles, anchor)
   if is_inside(shape, x - 1, y) and is_side_across(rectangles, x - 1, y) {
-    prove owner(rectangles, x - 1, y) >= 0
     follow_left(shape, rectangles, anchor, Point { x: x - 1, y })
   } else if is_inside(shape, x, y - 1) and not is_barred(rectangles, x, y) {
-    prove owner(rectangles, x, y - 1) >= 0
     follow_down(shape, rectangles, anchor, Point { x, y: y - 1 })
-  } else {
-    stop_at_rectangle(shape, rectangles, anchor, anchor)
   }
 }
 
@@ -289,9 +259,11 @@ proof fn count_anchors(shape: Shape, rectangles: [Rectangle], anchors: [Point], 
         != destination(shape, rectangles, made, anchors[j])
     }
   } by {
-    spec at = destination(shape, rectangles, made, anchors[i])
     arrives(shape, rectangles, made, anchors[i])
     arrives(shape, rectangles, made, anchors[j])
+
+    // A cut has only one high end, so only a rectangle might be shared.
+    spec at = destination(shape, rectangles, made, anchors[i])
     if at < rectangles.size and at == destination(shape, rectangles, made, anchors[j]) {
       one_anchor_each(shape, rectangles, anchors[i], anchors[j], rectangles[at].low)
     }

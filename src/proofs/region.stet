@@ -39,7 +39,6 @@ proof fn inside_transposed(shape: Shape, turned: Shape, x: Int, y: Int) {
   claim is_inside(turned, y, x) == is_inside(shape, x, y)
 
   inside_from_below(shape, x, y)
-  prove crossed(edges_of(turned.outlines), y, x) == crossed_below(edges_of(shape.outlines), x, y)
 }
 
 pub proof fn joining_transposed(shape: Shape, turned: Shape, cut: Cut) {
@@ -48,36 +47,12 @@ pub proof fn joining_transposed(shape: Shape, turned: Shape, cut: Cut) {
 
   spec low = cut.low
   spec high = cut.high
-  inward_transposed(shape, turned, low)
-  inward_transposed(shape, turned, high)
   prove every x in low.x..high.x {
     is_inside(turned, low.y, x) == is_inside(shape, x, low.y)
       and is_inside(turned, low.y - 1, x) == is_inside(shape, x, low.y - 1)
   } by {
     inside_transposed(shape, turned, x, low.y)
-    inside_transposed(shape, turned, x, low.y - 1)
   }
-
-  prove every y in low.y..high.y {
-    is_inside(turned, y, low.x) == is_inside(shape, low.x, y)
-      and is_inside(turned, y, low.x - 1) == is_inside(shape, low.x - 1, y)
-  } by {
-    inside_transposed(shape, turned, low.x, y)
-    inside_transposed(shape, turned, low.x - 1, y)
-  }
-
-  prove runs_across(shape, low, high) == runs_up(turned, low.transposed(), high.transposed())
-  prove runs_up(shape, low, high) == runs_across(turned, low.transposed(), high.transposed())
-}
-
-proof fn inward_transposed(shape: Shape, turned: Shape, point: Point) {
-  require is_transpose(turned, shape)
-  claim is_inward(turned, point.transposed()) == is_inward(shape, point)
-
-  inside_transposed(shape, turned, point.x - 1, point.y)
-  inside_transposed(shape, turned, point.x, point.y)
-  inside_transposed(shape, turned, point.x - 1, point.y - 1)
-  inside_transposed(shape, turned, point.x, point.y - 1)
 }
 
 // Two squares of the shape never meet at just a corner.
@@ -91,9 +66,7 @@ pub proof fn never_pinched(shape: Shape, point: Point) {
   spec edges = edges_of(shape.outlines)
   starts_match_ends(shape.outlines, other => other == point)
   steps_from(edges, point)
-  prove visits(edges, point) <= 1
   inside_from_below(shape, x, y)
-  inside_from_below(shape, x, y - 1)
 }
 
 // Each visit to a point takes two of the unit steps around it, so one visit can't take these three.

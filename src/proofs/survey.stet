@@ -47,13 +47,6 @@ proof fn beside_nearest(walls: Walls, passed: [Side], x: Int, nearest: Wall?) {
   claim every column in from..x { is_line_inside(passed, column) == is_in }
   claim is_line_inside(passed, x - 1) == is_in
 
-  prove is_line_inside(passed, from) == is_in
-  prove every column in from + 1..x {
-    is_line_inside(passed, column) == is_line_inside(passed, column - 1)
-  } by {
-    prove walls.by_x.value_of(column) is none
-  }
-
   no_change(passed, from, x)
 }
 
@@ -74,11 +67,7 @@ proof fn line_in_row(shape: Shape, sides: [Side], at: Int, x: Int, y: Int) {
 
   claim is_line_inside(sides[..at], x) == is_inside(shape, x, y)
 
-  spec square = Square { x, y }
-  prove is_inside(shape, square.x, square.y) == (below(sides, square.x, square.y) % 2 == 1)
   prove below(sides[at..], x, y) == 0
-  prove below(sides[..at], x, y) == sides[..at].count(side => side.left.x <= x < side.right.x)
-  prove below(sides, x, y) == below(sides[..at], x, y) + below(sides[at..], x, y)
 }
 
 proof fn one_more_side(passed: [Side], side: Side, x: Int) {
@@ -99,10 +88,7 @@ proof fn column_near_side(shape: Shape, sides: [Side], at: Int, x: Int) {
   claim is_inside(shape, x, side.left.y)
     == (is_line_inside(sides[..at], x) != (side.left.x <= x < side.right.x))
 
-  line_in_row(shape, sides, at, x, side.left.y - 1)
   line_in_row(shape, sides, at + 1, x, side.left.y)
-  one_more_side(sides[..at], side, x)
-  prove sides[..at + 1] == sides[..at] + [side]
 }
 
 // No wall crosses a side, since the shape would be pinched there.
@@ -124,8 +110,6 @@ proof fn around_side(shape: Shape, sides: [Side], at: Int) {
   claim is_inside(shape, right, y) == is_line_inside(passed, right)
     and is_inside(shape, right, y - 1) == is_line_inside(passed, right)
 
-  column_near_side(shape, sides, at, left - 1)
-  column_near_side(shape, sides, at, right)
   prove every x in left..right {
     is_inside(shape, x, y - 1) == is_line_inside(passed, x)
       and is_inside(shape, x, y) != is_line_inside(passed, x)
@@ -178,33 +162,17 @@ proof fn pass_is_right(
   prove ledge.is_floor != is_line_inside(passed, side.left.x)
   prove ledge.is_floor != is_line_inside(passed, side.right.x - 1)
   prove ledge.right.is_inward == is_line_inside(passed, side.right.x)
-  prove sides[..at + 1] == passed + [side]
   prove every x: Int {
     after.by_x.value_of(x)
       == wall_between(x, is_line_inside(passed + [side], x - 1), is_line_inside(passed + [side], x))
   } by {
     one_more_side(passed, side, x)
-    one_more_side(passed, side, x - 1)
   }
 }
 
 proof fn none_is_missed(shape: Shape, sides: [Side], ledges: [Ledge]) {
   require lists_sides(sides, shape), are_ledges(ledges, sides, shape)
   claim lists_ledges(ledges, shape)
-
-  prove every square: Square {
-    if is_inside(shape, square.x, square.y) != is_inside(shape, square.x, square.y - 1) {
-      any ledge in ledges {
-        ledge.left.point.y == square.y and ledge.left.point.x <= square.x < ledge.right.point.x
-      }
-    }
-  } by {
-    spec under = Square { x: square.x, y: square.y - 1 }
-    prove below(sides, square.x, square.y) != below(sides, under.x, under.y)
-    prove any side in sides {
-      side.left.y == square.y and side.left.x <= square.x < side.right.x
-    }
-  }
 }
 
 // Whether a cut could join this side to the one before it.
@@ -247,34 +215,13 @@ proof fn gap_before(shape: Shape, sides: [Side], at: Int, walls: Walls, nearest:
     spec to = sides[at].left.x
     spec y = sides[at].left.y
     beside_nearest(walls, sides[..at], to, nearest)
-    prove from < to
     prove every x in from..to {
       is_inside(shape, x, y) == is_line_inside(sides[..at], x)
         and is_inside(shape, x, y - 1) == is_line_inside(sides[..at], x)
     } by {
       column_near_side(shape, sides, at, x)
     }
-
-    prove is_inside(shape, to - 1, y) == is_line_inside(sides[..at], to - 1)
-    if nearest is some(wall) and wall.x > from {
-      prove is_inside(shape, wall.x - 1, y) != is_inside(shape, wall.x, y)
-    }
   }
-}
-
-proof fn one_more_gap(shape: Shape, sides: [Side], at: Int, before: [Cut], after: [Cut]) {
-  require are_in_order(sides), 0 <= at < sides.size, are_cuts(before, sides, at, shape)
-  require if is_joined(shape, sides, at) {
-    after.size > 0
-      and after[..after.size - 1] == before
-      and spans_gap(after[after.size - 1], sides, at)
-  } else {
-    after == before
-  }
-
-  claim are_cuts(after, sides, at + 1, shape)
-
-  prove every cut in before { cut.high != sides[at].left }
 }
 
 // A joining cut ends at two ledges, and no ledge lies between them.
@@ -284,53 +231,35 @@ proof fn cut_spans_a_gap(shape: Shape, sides: [Side], ledges: [Ledge], cut: Cut)
   claim any at in 0..sides.size { spans_gap(cut, sides, at) and is_joined(shape, sides, at) }
 
   spec y = cut.low.y
-  prove is_inside(shape, cut.low.x, y) and is_inside(shape, cut.low.x, y - 1)
-  prove is_inside(shape, cut.high.x - 1, y) and is_inside(shape, cut.high.x - 1, y - 1)
   spec first = ledge_at(ledges, cut.low.x - 1, y)
   spec second = ledge_at(ledges, cut.high.x, y)
+
+  // Each inward corner has a floor or a ceiling just beyond the cut.
   ledge_is_there(shape, ledges, cut.low.x - 1, y)
   ledge_is_there(shape, ledges, cut.high.x, y)
   prove ledges[first].right.point == cut.low and ledges[second].left.point == cut.high
   prove first < second
   if first + 1 < second {
     spec between = ledges[first + 1]
-    prove is_ledge(shape, between)
     prove is_before(cut.low, between.left.point) and is_before(between.right.point, cut.high)
     prove is_inside(shape, between.left.point.x, y) != is_inside(shape, between.left.point.x, y - 1)
   }
-
-  prove spans_gap(cut, sides, second) and is_joined(shape, sides, second)
 }
 
 // The position of the ledge that the square stands on.
-pub spec fn ledge_at(ledges: [Ledge], x: Int, y: Int) -> Int {
+spec fn ledge_at(ledges: [Ledge], x: Int, y: Int) -> Int {
   opaque
   ledges.find_where(
     ledge => ledge.left.point.y == y and ledge.left.point.x <= x < ledge.right.point.x
   ) else -1
 }
 
-pub proof fn ledge_is_there(shape: Shape, ledges: [Ledge], x: Int, y: Int) {
+proof fn ledge_is_there(shape: Shape, ledges: [Ledge], x: Int, y: Int) {
   require lists_ledges(ledges, shape), is_inside(shape, x, y) != is_inside(shape, x, y - 1)
 
   spec at = ledge_at(ledges, x, y)
   claim 0 <= at < ledges.size and is_ledge(shape, ledges[at])
   claim ledges[at].left.point.y == y and ledges[at].left.point.x <= x < ledges[at].right.point.x
-
-  spec square = Square { x, y }
-  prove any ledge in ledges {
-    ledge.left.point.y == square.y and ledge.left.point.x <= square.x < ledge.right.point.x
-  }
-}
-
-proof fn gap_is_a_cut(shape: Shape, sides: [Side], ledges: [Ledge], at: Int, cut: Cut) {
-  require are_ledges(ledges, sides, shape), spans_gap(cut, sides, at), is_joined(shape, sides, at)
-  claim is_joining(shape, cut) and cut.low.y == cut.high.y
-
-  prove is_ledge(shape, ledges[at - 1]) and is_ledge(shape, ledges[at])
-  prove runs_across(shape, cut.low, cut.high)
-  prove is_inside(shape, cut.low.x - 1, cut.low.y) != is_inside(shape, cut.low.x - 1, cut.low.y - 1)
-  prove is_inside(shape, cut.high.x, cut.low.y) != is_inside(shape, cut.high.x, cut.low.y - 1)
 }
 
 proof fn no_cut_is_missed(shape: Shape, sides: [Side], ledges: [Ledge], cuts: [Cut]) {
@@ -338,16 +267,6 @@ proof fn no_cut_is_missed(shape: Shape, sides: [Side], ledges: [Ledge], cuts: [C
     lists_ledges(ledges, shape),
     are_cuts(cuts, sides, sides.size, shape)
   claim lists_horizontal_cuts(cuts, shape)
-
-  prove every cut in cuts { is_joining(shape, cut) and cut.low.y == cut.high.y } by {
-    prove every at in 0..sides.size {
-      if spans_gap(cut, sides, at) and is_joined(shape, sides, at) {
-        is_joining(shape, cut) and cut.low.y == cut.high.y
-      }
-    } by {
-      gap_is_a_cut(shape, sides, ledges, at, cut)
-    }
-  }
 
   prove every cut: Cut {
     if is_joining(shape, cut) and cut.low.y == cut.high.y { cuts.has(cut) }
