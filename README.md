@@ -44,19 +44,44 @@ the output can't be written. A map of scattered holes with 100,000 corners takes
 Shapes with a million corners took from 1 to 20 seconds.
 
 ## How far you can trust it
-**Proved.** No shape is accepted whose edges touch or cross, other than where one leads into the
-next. A shape that's refused for touching does touch at the point that's named.
+One proved claim, on `run` in src/main.stet, covers a run from the bytes that it reads to the text
+that it prints. If the run ends with 0, it has printed the report of a right answer for that input,
+and nothing else. Some parts of that hold by proof alone, and some because the answer is checked.
+
+**Proved,** for every run that doesn't stop with an internal error (code 101).
+- The outlines are the ones in the text, point for point, and each is closed.
+- No shape is accepted whose edges touch or cross, other than where one leads into the next.
+- An input is only refused for a true reason: the line that's named is the first bad one, or there's
+  no outline, or the lines that are named do touch at that point. No rectangle is then printed.
+- The counts of inward corners and of joining cuts found are those of the shape. None is missed.
+- The holes are the outlines that lie inside an odd number of others, and the pieces are the rest.
+- The text gives each rectangle, cut and count of the answer, under the right label.
 
 **Checked on every run,** before anything is printed. It's proved that an answer which passes the
 checks has these properties. One that didn't would stop the program with code 101.
 - The rectangles cover all of the shape and nothing else, and never overlap.
-- The joining cuts that are made never meet, and no larger set of those that were found could be made.
+- No fewer rectangles with whole-number corners could do that. The theorem behind this is proved
+  too, in src/minimum.stet. So the two preferences never give different numbers of rectangles.
+- The joining cuts that are listed as made never meet, and no larger set could be made.
+- Every joining cut is either made or matched with one that it meets, just once.
 - The number of rectangles is what the counts add up to.
 
-**Only tested.**
-- That the number is the true minimum, with either preference. It follows from the checks by a known
-  theorem (cited in src/partition.stet), if the corners, holes, pieces and joining cuts were all
-  found. Neither that nor the theorem is proved here. The counts and the minimum are compared with
-  an exhaustive search, on every 4 by 4 map of tiles and on random maps of up to 9 by 14.
-- That the checks never fail, and that the preference is followed.
-- Reading the text into edges, and printing the answer.
+**Only tested.** Most of this is compared with an exhaustive search, on every 4 by 4 map of tiles and
+on random maps of up to 9 by 14. Each map is tried on unit tiles, and stretched to uneven, negative
+and 64-bit coordinates, with none, some or all of the points along its sides.
+- That every run ends, and that no check fails. Nothing is proved about the matching or the cutting,
+  or about time and memory.
+- That the rectangles are split along the cuts that are listed as made, and that the preference is
+  followed. The count of single cuts is just the inward corners that those cuts leave.
+- That the pieces and holes, counted by their outlines, are the connected regions that you'd see.
+- The order of the lines, the wording of a refusal, the options, and reading the file.
+
+The proofs rely on Stet's standard library, and on these definitions, which are short enough to read:
+
+| What | Where |
+|-|-|
+| An input's lines and points | src/syntax.stet, and `are_drawn` in src/outlines.stet |
+| Touching | `visits` in src/shape.stet |
+| The inside, inward corners and joining cuts | src/region.stet |
+| A right answer | `is_right` in src/partition.stet, and the definitions that it names |
+| The report's text | src/layout.stet |
