@@ -57,6 +57,9 @@ and nothing else. Some parts of that hold by proof alone, and some because the a
 - The holes are the outlines that lie inside an odd number of others, and the pieces are the rest.
 - The text gives each rectangle, cut and count of the answer, under the right label.
 
+The proofs of those counts lean on two facts that are checked on every run instead: that no two
+horizontal edges overlap, and that each outline's lowest point is a corner.
+
 **Checked on every run,** before anything is printed. It's proved that an answer which passes the
 checks has these properties. One that didn't would stop the program with code 101.
 - The rectangles cover all of the shape and nothing else, and never overlap.
@@ -74,13 +77,14 @@ and 64-bit coordinates, with none, some or all of the points along its sides.
 - That the rectangles are split along the cuts that are listed as made, and that the preference is
   followed. The count of single cuts is just the inward corners that those cuts leave.
 - That the pieces and holes, counted by their outlines, are the connected regions that you'd see.
-- The order of the lines, the wording of a refusal, the options, and reading the file.
+- The order of the lines, how a refusal is reported, the options, and reading the file.
 
 The proofs rely on Stet's standard library, and on these definitions, which are short enough to read:
 
 | What | Where |
 |-|-|
 | An input's lines and points | src/syntax.stet, and `are_drawn` in src/outlines.stet |
+| Edges, cuts and rectangles | src/geometry.stet |
 | Touching | `visits` in src/shape.stet |
 | The inside, inward corners and joining cuts | src/region.stet |
 | A right answer | `is_right` in src/partition.stet, and the definitions that it names |
