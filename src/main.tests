@@ -64,6 +64,16 @@ test "a bad shape exits with 1, and prints only the reason" with scenarios {
   })
 }
 
+test "lines that end with just a CR are refused, not joined or lost in a comment" with scenarios {
+  two_panels = "2,0 0,0 0,1 2,1\r3,1 5,1 5,0 3,0\r"
+  frame = "0,0 3,0 3,3 0,3 # frame\r1,1 2,1 2,2 1,2 # window\r"
+  input = each(two_panels, frame)
+  with_tool(() => {
+    expect run_command("", input: input)
+      == refusal("line 1: a carriage return is inside the line; end each line with LF or CR LF")
+  })
+}
+
 test "a missing file or a wrong option exits with 2" with scenarios {
   with_tool(() => {
     expect run_command("x")
