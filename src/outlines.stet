@@ -1,7 +1,8 @@
 // Reads outlines from text. Each line is one closed outline, such as `0,0 4,0 4,3 0,3`.
 import ./geometry { Edge, Point }
 import ./syntax {
-  after, draws, is_blank, is_right_angled, is_valid, joins, lines_of, spells, spells_all,
+  after, draws, is_blank, is_one_line, is_right_angled, is_valid, joins, lines_of, spells,
+  spells_all,
 }
 
 const byte_order_mark = "\u{feff}"
@@ -40,6 +41,7 @@ pub BadLine is Shown {
 // Each line that isn't blank draws one of the outlines, in order.
 pub spec fn are_drawn(outlines: [Outline], lines: [[u8]]) -> Bool {
   line = lines.last() else return outlines.size == 0
+  if not is_one_line(line) { return false }
   earlier = lines[..lines.size - 1]
   if is_blank(line) { return are_drawn(outlines, earlier) }
   outline = outlines.last() else return false

@@ -14,6 +14,18 @@ test "comments, blank lines, tabs, CR LF and a byte-order mark are skipped" {
     == "3:0,0>1,0 3:1,0>1,1 3:1,1>0,1 3:0,1>0,0"
 }
 
+test "no line ending joins two outlines or loses one" {
+  ending = each("\n", "\r\n", "\r", "\r\r\n", "\n\r", " \r \n")
+  comment = each("", " # a note")
+  lines = ["2,0 0,0 0,1 2,1{comment}", each("", "# a note"), "3,1 5,1 5,0 3,0"]
+  input = lines.join(ending) + each("", ending)
+  if ending.has('\n') {
+    expect read_outlines(input).map(outline => outline.edges.size) == [4, 4]
+  } else {
+    expect read_outlines(input) fails BadLine { line: 1, .. }
+  }
+}
+
 test "a word that isn't a point is refused" {
   word = each("1", "1,", ",1", "1,2,3", "1.5,2", "a,b", "9223372036854775808,0")
   expect read_outlines("\n0,0 {word}") fails BadLine { line: 2, problem: :not_a_point(_) }

@@ -6,6 +6,15 @@ pub spec fn lines_of(input: [u8]) -> [[u8]] {
   (if input.starts_with(byte_order_mark) { input[3..] } else { input }).parts('\n')
 }
 
+// Many programs end a line at a CR, so text on both sides of one isn't surely a single line.
+pub spec fn is_one_line(line: [u8]) -> Bool {
+  every at in 0..line.size {
+    if line[at] == '\r' {
+      (every i in 0..at { line[i].is_space() }) or every i in at..line.size { line[i].is_space() }
+    }
+  }
+}
+
 // A comment runs from # to the end of its line.
 pub spec fn words_of(line: [u8]) -> [[u8]] { line.cut('#').0.word_list() }
 
@@ -50,7 +59,9 @@ pub spec fn joins(edges: [Edge], points: [Point], end: Int) -> Bool {
 pub spec fn is_blank(line: [u8]) -> Bool { words_of(line).size == 0 }
 
 pub spec fn is_valid(line: [u8]) -> Bool {
-  is_blank(line) or any points: List<Point> { spells_all(line, points) and is_right_angled(points) }
+  is_one_line(line)
+    and (is_blank(line)
+      or any points: List<Point> { spells_all(line, points) and is_right_angled(points) })
 }
 
 // The edges are those that the line with this number draws.
