@@ -18,6 +18,8 @@
 ## Other rules
 - Separate pieces may share an input, and are counted together.
 - An input with no outline is refused, so that a failed command earlier in a pipe gets noticed.
+- Lines end with LF or CR LF. A line that has text on both sides of a CR is refused, even in a
+  comment, since it may be two lines.
 - An outline may have points partway along a side, repeat a point at once, or end with its first
   point. One that doubles back along itself counts as touching.
 - A coordinate may be any signed 64-bit number, and there's no limit on the input's size.

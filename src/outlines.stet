@@ -23,11 +23,12 @@ pub fn Outline.transposed(self) -> Outline {
 
 pub data BadLine { line: Int, problem: Problem }
 
-pub type Problem = not_a_point(Text) | slanted(Point, Point) | too_few_corners
+pub type Problem = stray_return | not_a_point(Text) | slanted(Point, Point) | too_few_corners
 
 pub BadLine is Shown {
   fn text(self) -> Text {
     reason = match @problem {
+      :stray_return => "a carriage return is inside the line; end each line with LF or CR LF"
       :not_a_point(word) =>
         "expected a point such as 3,-4, in whole numbers that fit in 64 bits, but found '{word}'"
       :slanted(from, to) => "the edge from {from} to {to} is neither horizontal nor vertical"
@@ -84,6 +85,7 @@ fn read_line(text: [u8], line: Int) -> Outline? {
 
   claim if fails BadLine(bad) { bad.line == line }
 
+  if text.trim().has('\r') { fail BadLine { line, problem: :stray_return } }
   points = read_points(text, line)
 
   if points.is_empty() { none } else { Outline.through(points, line) }
