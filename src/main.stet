@@ -7,7 +7,7 @@ import ./layout { report_text }
 import ./outlines { are_drawn }
 import ./partition { Partition, is_right }
 import ./report
-import ./shape { Shape }
+import ./shape { Shape, has_fault }
 import ./syntax { lines_of }
 
 // Divides a right-angled shape into the fewest rectangles. Each line of FILE, or of standard input,
@@ -24,7 +24,14 @@ const exit_refused: u8 = 1
 const exit_unreadable: u8 = 2
 const exit_output_lost: u8 = 3
 
-fn read_input(file: cli.FileOrDash?) -> List<u8> { io.reader_or_stdin(file?.path()).read_all() }
+fn read_input(file: cli.FileOrDash?) -> List<u8> {
+  // Nothing that's read is dropped, and no input is too long.
+  claim if succeeds {
+    io.Reader.read_all(max_bytes: system.no_limit) returned result
+  }
+
+  io.reader_or_stdin(file?.path()).read_all()
+}
 
 // The output is the report of a right partition of the shape that the input draws.
 spec fn answers(output: [u8], input: [u8], lists_cuts: Bool) -> Bool {
@@ -37,6 +44,7 @@ spec fn answers(output: [u8], input: [u8], lists_cuts: Bool) -> Bool {
 
 fn answer(input: [u8], options: Options) -> Text {
   claim if succeeds { answers(result, input, options.cuts) }
+  claim if fails { has_fault(lines_of(input)) }
 
   report.render(Partition.of(Shape.read(input), options.prefer), lists_cuts: options.cuts)
 }
@@ -57,6 +65,15 @@ fn run(options: Options) -> u8 {
     any read_input(_) returned input {
       io.printed() is some(output) and answers(output, input, options.cuts)
     }
+  }
+
+  // Any other code has a true cause, so a sound shape is never turned away.
+  claim match result {
+    0 => true
+    main.exit_refused => any read_input(_) returned input { has_fault(lines_of(input)) }
+    main.exit_unreadable => read_input failed _
+    main.exit_output_lost => io.with_stdout failed _
+    else => false
   }
 
   claim if result == exit_refused or result == exit_unreadable { io.printed() == "" }

@@ -5,7 +5,7 @@ part proofs/shape
 import ./geometry { Block, Edge, Point }
 import ./outlines { BadLine, Outline, are_drawn, is_first_bad_line, is_path, read_outlines }
 import ./overlap
-import ./syntax { lines_of }
+import ./syntax { is_valid, lines_of }
 
 pub type Shape { pub readonly outlines: List<Outline> }
   // No outline touches or crosses itself or another.
@@ -54,13 +54,23 @@ spec fn is_real(touch: Touch, edges: [Edge]) -> Bool {
   }
 }
 
+// A line is bad, or there's no outline, or the outlines touch.
+pub spec fn has_fault(lines: [[u8]]) -> Bool {
+  (any line in lines { not is_valid(line) })
+    or are_drawn([], lines)
+    or any outlines: List<Outline>, point: Point {
+      are_drawn(outlines, lines) and visits(edges_of(outlines), point) >= 2
+    }
+}
+
 pub fn Shape.read(input: [u8]) -> Shape fails BadLine | NoOutline | Touch {
   spec lines = lines_of(input)
   claim if succeeds {
     are_drawn(result.outlines, lines) and result.outlines.size > 0
   }
 
-  // These are its only failures, so an input is never refused without a true reason.
+  // An input is never refused without a fault, and the one that's named is true.
+  claim if fails { has_fault(lines) }
   claim if fails BadLine(bad) { is_first_bad_line(bad.line, lines) }
   claim if fails NoOutline(_) { are_drawn([], lines) }
   claim if fails Touch(touch) {
