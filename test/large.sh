@@ -59,3 +59,9 @@ holes=$(($(wc -l < map) - 1))
 expect_area map $((2001 * 2001 - holes))
 expect_line "holes: $holes"
 expect_line "inward corners: $((4 * holes))"
+
+# The preference still counts at this size: swapping x and y, and the preference, swaps the answer.
+swap_axes() { sed -E 's/([0-9]+),([0-9]+)/\2,\1/g'; }
+grep '^rectangle' out | sort > expected
+swap_axes < map | "$PROGRAM" --prefer vertical | grep '^rectangle' | swap_axes | sort > swapped
+cmp -s expected swapped || { echo "map: the two preferences don't mirror each other"; exit 1; }
