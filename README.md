@@ -40,19 +40,22 @@ made. Each corner that's left gets a *single cut*.
 - `--cuts` also lists each joining cut that's made, and the cut that it's matched with, if any.
 
 It exits with 1 if the shape is refused, 2 for a wrong option or a file that can't be read, and 3 if
-the output can't be written. A map of scattered holes with 100,000 corners takes under a second.
-Shapes with a million corners took from 1 to 20 seconds.
+the report can't be written. A closed pipe, as with `| head`, ends it quietly with 141. A map of
+scattered holes with 100,000 corners takes under a second. Shapes with a million corners took from 1
+to 20 seconds.
 
 ## How far you can trust it
-One proved claim, on `run` in src/main.stet, covers a run from the bytes that it reads to the text
+The proved claims on `run` in src/main.stet cover a run from the bytes that it reads to the text
 that it prints. If the run ends with 0, it has printed the report of a right answer for that input,
 and nothing else. Some parts of that hold by proof alone, and some because the answer is checked.
 
 **Proved,** for every run that doesn't stop with an internal error (code 101).
 - The outlines are the ones in the text, point for point, and each is closed.
 - No shape is accepted whose edges touch or cross, other than where one leads into the next.
-- An input is only refused for a true reason: the line that's named is the first bad one, or there's
-  no outline, or the lines that are named do touch at that point. No rectangle is then printed.
+- An input is only refused if it has a bad line, no outline, or outlines that touch. No rectangle is
+  then printed. Apart from that, a run with valid options only fails if reading or writing does.
+- The fault that's found is true: the line is the first bad one, or the two lines do touch at that
+  point. Putting it into the message is only tested.
 - The counts of inward corners and of joining cuts found are those of the shape. None is missed.
 - The holes are the outlines that lie inside an odd number of others, and the pieces are the rest.
 - The text gives each rectangle, cut and count of the answer, under the right label.
@@ -85,7 +88,7 @@ The proofs rely on Stet's standard library, and on these definitions, which are 
 |-|-|
 | An input's lines and points | src/syntax.stet, and `are_drawn` in src/outlines.stet |
 | Edges, cuts and rectangles | src/geometry.stet |
-| Touching | `visits` in src/shape.stet |
+| Touching, and a reason to refuse | `visits` and `has_fault` in src/shape.stet |
 | The inside, inward corners and joining cuts | src/region.stet |
 | A right answer | `is_right` in src/partition.stet, and the definitions that it names |
 | The report's text | src/layout.stet |
