@@ -7,7 +7,7 @@ import ./layout { report_text }
 import ./outlines { are_drawn }
 import ./partition { Partition, is_right }
 import ./report
-import ./shape { Shape, has_fault }
+import ./shape { Shape, has_fault, never_touch }
 import ./syntax { lines_of }
 
 // Divides a right-angled shape into the fewest rectangles. Each line of FILE, or of standard input,
@@ -37,6 +37,7 @@ fn read_input(file: cli.FileOrDash?) -> List<u8> {
 spec fn answers(output: [u8], input: [u8], lists_cuts: Bool) -> Bool {
   any shape: Shape, solved: Partition {
     are_drawn(shape.outlines, lines_of(input))
+      and never_touch(shape.outlines)
       and is_right(solved, shape)
       and output == report_text(solved, lists_cuts)
   }

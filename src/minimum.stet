@@ -9,9 +9,7 @@ part proofs/minimum
 import ./certificate { can_make }
 import ./cover { covers_exactly }
 import ./geometry { Cut, Point, Rectangle }
-import ./region {
-  is_inside, is_inward, is_joining, lists_joining_cuts, runs_across, runs_up, squares_around,
-}
+import ./region { is_inside, is_inward, is_joining, lists_joining_cuts, runs_across, runs_up }
 import ./shape { Shape }
 
 // No rectangles that cover the shape exactly are fewer than these.
@@ -24,8 +22,9 @@ pub spec fn is_fewest(rectangles: [Rectangle], shape: Shape) -> Bool {
 // The anchors are the outward corners that point down and to the left, and the inward corners from
 // which a cut could go down or to the left.
 pub spec fn is_anchor(shape: Shape, point: Point) -> Bool {
-  (squares_around(shape, point.x, point.y) == 1 and is_inside(shape, point.x, point.y))
-    or (is_inward(shape, point) and is_inside(shape, point.x - 1, point.y - 1))
+  (x, y) = (point.x, point.y)
+  (is_inside(shape, x, y) and not is_inside(shape, x - 1, y) and not is_inside(shape, x, y - 1))
+    or (is_inward(shape, point) and is_inside(shape, x - 1, y - 1))
 }
 
 pub proof fn lower_bound(

@@ -6,11 +6,11 @@ import ./shape { Shape, edges_of }
 import ./sides { is_before }
 import ./survey { Ledge, lists_ledges }
 
-// A hole lies inside an odd number of outlines. Outlines never touch, so those are the ones that go
-// round the square below and to the left of its lowest point.
+// A hole lies inside an odd number of outlines. Outlines never cross or share a side, so those are
+// the ones that go round the square below and to the right of its lowest point.
 pub spec fn is_hole(shape: Shape, outline: Outline) -> Bool {
   any point: Point {
-    is_lowest(outline, point) and depth(shape.outlines, point.x - 1, point.y - 1) % 2 == 1
+    is_lowest(outline, point) and depth(shape.outlines, point.x, point.y - 1) % 2 == 1
   }
 }
 
@@ -47,8 +47,8 @@ fn begins_inward(outline: Outline, ledges: [Ledge], shape: ProofOnly<Shape>) -> 
   ]
   if ledge.left.point != lowest { panic("an outline's lowest point begins a ledge") }
 
-  proof depth_by_edges(shape.outlines, lowest.x - 1, lowest.y - 1)
-  prove ledge.left.is_inward == (depth(shape.outlines, lowest.x - 1, lowest.y - 1) % 2 == 1)
+  proof depth_by_edges(shape.outlines, lowest.x, lowest.y - 1)
+  prove ledge.left.is_inward == (depth(shape.outlines, lowest.x, lowest.y - 1) % 2 == 1)
   ledge.left.is_inward
 }
 

@@ -1,7 +1,17 @@
+import ./outlines { read_outlines }
+
 fn rectangles(input: Str, preferred: Direction) -> Text {
-  Partition.of(Shape.read(input), preferred).rectangles
-    .map(part => "{part.low} {part.high}")
-    .join("; ")
+  listed(Partition.of(Shape.read(input), preferred))
+}
+
+fn listed(partition: Partition) -> Text {
+  partition.rectangles.map(part => "{part.low} {part.high}").join("; ")
+}
+
+// Skips the test for touching, which only applies to written outlines.
+fn pinched(input: Str, preferred: Direction) -> Text {
+  partition = Partition.of(Shape { outlines: read_outlines(input) }, preferred)
+  "{partition.pieces} pieces, {partition.holes} holes: {listed(partition)}"
 }
 
 test "a rectangle is left whole" {
@@ -41,4 +51,18 @@ test "coordinates may be as far apart as 64 bits allow" {
     "{least},{least} {most},{least} {most},0 0,0 0,{most} {least},{most}",
     :horizontal,
   ) == "{least},{least} {most},0; {least},0 0,{most}"
+}
+
+test "squares that meet at a corner are two pieces" {
+  preferred = each(Direction.all)
+  expect pinched("0,0 1,0 1,1 0,1\n1,1 2,1 2,2 1,2", preferred)
+    == "2 pieces, 0 holes: 0,0 1,1; 1,1 2,2"
+  expect pinched("1,0 2,0 2,1 1,1\n0,1 1,1 1,2 0,2", preferred)
+    == "2 pieces, 0 holes: 1,0 2,1; 0,1 1,2"
+}
+
+test "a ring that only closes at a corner has no hole" {
+  ring = "0,0 2,0 2,1 1,1 1,2 2,2 2,1 3,1 3,3 0,3"
+  expect pinched(ring, :horizontal) == "1 pieces, 0 holes: 0,0 2,1; 0,1 1,2; 2,1 3,2; 0,2 3,3"
+  expect pinched(ring, :vertical) == "1 pieces, 0 holes: 0,0 1,3; 1,0 2,1; 2,1 3,3; 1,2 2,3"
 }

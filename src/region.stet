@@ -5,7 +5,7 @@
 part proofs/region
 
 import ./geometry { Cut, Edge, Point }
-import ./shape { Shape, edges_of, starts_match_ends, visits }
+import ./shape { Shape, edges_of, starts_match_ends }
 
 // A square is inside if a ray going left from its middle crosses an odd number of edges.
 pub spec fn is_inside(shape: Shape, x: Int, y: Int) -> Bool {

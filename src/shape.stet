@@ -1,5 +1,5 @@
-// A shape is a set of closed outlines that never touch. An outline inside another is a hole in it,
-// one inside a hole is an island, and so on.
+// A shape is a set of closed outlines. An outline inside another is a hole in it, one inside a hole
+// is an island, and so on. Written outlines never touch, but those round tiles may share a corner.
 part proofs/shape
 
 import ./geometry { Block, Edge, Point }
@@ -7,9 +7,12 @@ import ./outlines { BadLine, Outline, are_drawn, is_first_bad_line, is_path, rea
 import ./overlap
 import ./syntax { is_valid, lines_of }
 
-pub type Shape { pub readonly outlines: List<Outline> }
-  // No outline touches or crosses itself or another.
-  claim every point: Point { visits(edges_of(@outlines), point) <= 1 }
+pub data Shape { outlines: List<Outline> }
+
+// No outline touches or crosses itself or another.
+pub spec fn never_touch(outlines: [Outline]) -> Bool {
+  every point: Point { visits(edges_of(outlines), point) <= 1 }
+}
 
 pub spec fn edges_of(outlines: [Outline]) -> [Edge] { outlines.flat_map(outline => outline.edges) }
 
@@ -66,7 +69,7 @@ pub spec fn has_fault(lines: [[u8]]) -> Bool {
 pub fn Shape.read(input: [u8]) -> Shape fails BadLine | NoOutline | Touch {
   spec lines = lines_of(input)
   claim if succeeds {
-    are_drawn(result.outlines, lines) and result.outlines.size > 0
+    are_drawn(result.outlines, lines) and result.outlines.size > 0 and never_touch(result.outlines)
   }
 
   // An input is never refused without a fault, and the one that's named is true.
@@ -85,7 +88,9 @@ pub fn Shape.read(input: [u8]) -> Shape fails BadLine | NoOutline | Touch {
 }
 
 fn Shape.of(take outlines: List<Outline>) -> Shape {
-  claim if succeeds { result.outlines == old outlines }
+  claim if succeeds {
+    result.outlines == old outlines and never_touch(result.outlines)
+  }
 
   // Outlines are only refused if they do touch, at the point that's named.
   claim if fails Touch(touch) { visits(edges_of(old outlines), touch.point) >= 2 }
@@ -105,10 +110,6 @@ pub fn Shape.transposed(self) -> Shape {
 
   outlines = @outlines.map(outline => outline.transposed())
   proof transposed_edges(@outlines, outlines)
-  prove every point: Point { visits(edges_of(outlines), point) <= 1 } by {
-    prove visits(edges_of(outlines), point) == visits(edges_of(@outlines), point.transposed())
-  }
-
   Shape { outlines }
 }
 

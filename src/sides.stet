@@ -1,4 +1,5 @@
-// Finds a shape's horizontal sides, each whole from one corner to the next.
+// Finds a shape's horizontal sides, each as long as it can be. So a side runs on through a pinch,
+// which is a point where two squares of the shape meet at just their corners.
 import ./geometry { Block, Point, Square }
 import ./region { crossed_below, is_inside }
 import ./shape { Shape }

@@ -8,7 +8,7 @@ import ./region { is_inside, is_inward, is_joining, runs_across }
 import ./shape { Shape }
 import ./sides { Side, below, horizontal_sides, is_before, lists_sides }
 
-// A whole horizontal side of the shape, from one corner to the next.
+// A horizontal side of the shape, from one corner to the next. A pinch is two outward corners.
 pub data Ledge {
   left: Corner,
   right: Corner,
@@ -31,17 +31,22 @@ pub spec fn is_ledge(shape: Shape, ledge: Ledge) -> Bool {
     and (every x in left..right {
       is_inside(shape, x, y) == ledge.is_floor and is_inside(shape, x, y - 1) != ledge.is_floor
     })
-    and is_inside(shape, left - 1, y) == ledge.left.is_inward
-    and is_inside(shape, left - 1, y - 1) == ledge.left.is_inward
-    and is_inside(shape, right, y) == ledge.right.is_inward
-    and is_inside(shape, right, y - 1) == ledge.right.is_inward
+    and ends_beside(shape, left - 1, y, ledge.left, ledge.is_floor)
+    and ends_beside(shape, right, y, ledge.right, ledge.is_floor)
+}
+
+// Column x is just past a ledge's corner. The ledge doesn't go on there, and the corner is inward
+// if the shape is both above and below.
+spec fn ends_beside(shape: Shape, x: Int, y: Int, corner: Corner, is_floor: Bool) -> Bool {
+  (is_above, is_below) = (is_inside(shape, x, y), is_inside(shape, x, y - 1))
+  (is_above != is_floor or is_below == is_floor) and corner.is_inward == (is_above and is_below)
 }
 
 // The ledges are in order, and there's one wherever the shape has a floor or a ceiling.
 pub spec fn lists_ledges(ledges: [Ledge], shape: Shape) -> Bool {
   (every ledge in ledges { is_ledge(shape, ledge) })
     and (every j in 0..ledges.size {
-      every i in 0..j { is_before(ledges[i].right.point, ledges[j].left.point) }
+      every i in 0..j { not is_before(ledges[j].left.point, ledges[i].right.point) }
     })
     and every square: Square {
       if is_inside(shape, square.x, square.y) != is_inside(shape, square.x, square.y - 1) {
@@ -73,20 +78,16 @@ pub fn Survey.of(shape: Shape) -> Survey {
     nearest = walls.nearest_left_of(side.left.x)
     starts_inside = nearest is some(wall) and wall.has_shape_on_right
     proof beside_nearest(walls, sides[..at], side.left.x, nearest)
-    spec earlier = walls
-    ledge = walls.pass(side, starts_inside)
-    proof pass_is_right(shape, sides, at, earlier, walls, ledge)
-
-    proof gap_before(shape, sides, at, earlier, nearest)
-    if ledge.left.is_inward
-        and survey.ledges.last()?.right.point is some(previous)
+    proof gap_before(shape, sides, at, walls, nearest)
+    if starts_inside
+        and sides[..at].last()?.right is some(previous)
         and previous.y == side.left.y
         and nearest is some(wall)
         and wall.x <= previous.x {
       survey.cuts.push(Block { low: previous, high: side.left })
     }
 
-    survey.ledges.push(ledge)
+    walls.pass(side, starts_inside, edit survey.ledges)
   }
 
   proof none_is_missed(shape, sides, survey.ledges)
@@ -110,18 +111,26 @@ fn Walls.nearest_left_of(self, x: Int) -> Wall? {
   @by_x.iter().less_than(x).descending().first()?.value
 }
 
-// Moves the sweep line over a side. `starts_inside` says if the shape lies just to its left. A
-// corner is inward exactly when the side, carried on past it, would run into the shape.
-fn Walls.pass(edit self, side: Side, starts_inside: Bool) -> Ledge {
-  claim result.left.is_inward == starts_inside and has_passed(old self, self, side, result)
+// Returns the x of the first wall to the right of this x.
+fn Walls.next_after(self, x: Int) -> Int? { @by_x.iter().greater_than(x).first()?.value.x }
 
-  is_floor = @turn(side.left.x, starts_inside)
-  ends_inside = @turn(side.right.x, is_floor)
-  Ledge {
-    left: Corner { point: side.left, is_inward: starts_inside },
-    right: Corner { point: side.right, is_inward: ends_inside },
-    is_floor,
+// Moves the sweep line over a side, and adds its ledges. `starts_inside` says if the shape lies
+// just to its left. An end is inward exactly when the side, carried on past it, would run into the
+// shape.
+fn Walls.pass(edit self, side: Side, starts_inside: Bool, edit ledges: List<Ledge>) {
+  var left = Corner { point: side.left, is_inward: starts_inside }
+  var is_floor = @turn(side.left.x, starts_inside)
+
+  // A wall crosses the side at each pinch, and there the shape changes sides of them both.
+  while @next_after(left.point.x) is some(x) and x < side.right.x {
+    pinch = Corner { point: Point { x, y: side.left.y }, is_inward: false }
+    ledges.push(Ledge { left, right: pinch, is_floor })
+    (left, is_floor) = (pinch, not is_floor)
+    _ = @by_x.put(x, Wall { x, has_shape_on_right: is_floor })
   }
+
+  ends_inside = @turn(side.right.x, is_floor)
+  ledges.push(Ledge { left, right: Corner { point: side.right, is_inward: ends_inside }, is_floor })
 }
 
 // Ends the wall at a corner's x, or begins one if there's none. It's told if the shape lies above

@@ -54,31 +54,3 @@ pub proof fn joining_transposed(shape: Shape, turned: Shape, cut: Cut) {
     inside_transposed(shape, turned, x, low.y)
   }
 }
-
-// Two squares of the shape never meet at just a corner.
-pub proof fn never_pinched(shape: Shape, point: Point) {
-  spec x = point.x
-  spec y = point.y
-  claim is_inside(shape, x - 1, y) == is_inside(shape, x, y)
-    or is_inside(shape, x - 1, y - 1) == is_inside(shape, x, y - 1)
-    or is_inside(shape, x, y) == is_inside(shape, x, y - 1)
-
-  spec edges = edges_of(shape.outlines)
-  starts_match_ends(shape.outlines, other => other == point)
-  steps_from(edges, point)
-  inside_from_below(shape, x, y)
-}
-
-// Each visit to a point takes two of the unit steps around it, so one visit can't take these three.
-proof fn steps_from(edges: [Edge], point: Point) {
-  spec x = point.x
-  spec y = point.y
-  spec up = crossed(edges, x, y) - crossed(edges, x - 1, y)
-  spec down = crossed(edges, x, y - 1) - crossed(edges, x - 1, y - 1)
-  spec right = crossed_below(edges, x, y) - crossed_below(edges, x, y - 1)
-  claim up >= 0 and down >= 0 and right >= 0
-  claim up + down + right + edges.count(edge => edge.from == point)
-    <= 2 * visits(edges, point) + edges.count(edge => edge.to == point)
-
-  if edges.size > 0 { steps_from(edges[..edges.size - 1], point) }
-}

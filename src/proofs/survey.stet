@@ -91,85 +91,6 @@ proof fn column_near_side(shape: Shape, sides: [Side], at: Int, x: Int) {
   line_in_row(shape, sides, at + 1, x, side.left.y)
 }
 
-// No wall crosses a side, since the shape would be pinched there.
-proof fn around_side(shape: Shape, sides: [Side], at: Int) {
-  require lists_sides(sides, shape), 0 <= at < sides.size
-
-  spec left = sides[at].left.x
-  spec right = sides[at].right.x
-  spec y = sides[at].left.y
-  spec passed = sides[..at]
-  claim every x in left..right { is_line_inside(passed, x) == is_line_inside(passed, left) }
-  claim every x in left..right {
-    is_inside(shape, x, y - 1) == is_line_inside(passed, left)
-      and is_inside(shape, x, y) != is_line_inside(passed, left)
-  }
-
-  claim is_inside(shape, left - 1, y) == is_line_inside(passed, left - 1)
-    and is_inside(shape, left - 1, y - 1) == is_line_inside(passed, left - 1)
-  claim is_inside(shape, right, y) == is_line_inside(passed, right)
-    and is_inside(shape, right, y - 1) == is_line_inside(passed, right)
-
-  prove every x in left..right {
-    is_inside(shape, x, y - 1) == is_line_inside(passed, x)
-      and is_inside(shape, x, y) != is_line_inside(passed, x)
-  } by {
-    column_near_side(shape, sides, at, x)
-  }
-
-  prove every x in left + 1..right {
-    is_line_inside(passed, x) == is_line_inside(passed, x - 1)
-  } by {
-    region.never_pinched(shape, Point { x, y })
-  }
-
-  no_change(passed, left, right)
-}
-
-spec fn has_passed(before: Walls, after: Walls, side: Side, ledge: Ledge) -> Bool {
-  (left, right) = (side.left.x, side.right.x)
-  ledge.left.point == side.left
-    and ledge.right.point == side.right
-    and (ledge.is_floor == ledge.left.is_inward) == (before.by_x.value_of(left) is not none)
-    and (ledge.is_floor == ledge.right.is_inward) == (before.by_x.value_of(right) is not none)
-    and after.by_x.value_of(left) == wall_between(left, ledge.left.is_inward, ledge.is_floor)
-    and after.by_x.value_of(right) == wall_between(right, ledge.is_floor, ledge.right.is_inward)
-    and every x: Int {
-      x == left or x == right or after.by_x.value_of(x) == before.by_x.value_of(x)
-    }
-}
-
-proof fn pass_is_right(
-  shape: Shape,
-  sides: [Side],
-  at: Int,
-  before: Walls,
-  after: Walls,
-  ledge: Ledge,
-) {
-  require lists_sides(sides, shape), 0 <= at < sides.size
-
-  spec side = sides[at]
-  spec passed = sides[..at]
-
-  require are_walls(before, passed), has_passed(before, after, side, ledge)
-  require ledge.left.is_inward == is_line_inside(passed, side.left.x - 1)
-
-  claim are_walls(after, sides[..at + 1])
-  claim is_ledge(shape, ledge)
-
-  around_side(shape, sides, at)
-  prove ledge.is_floor != is_line_inside(passed, side.left.x)
-  prove ledge.is_floor != is_line_inside(passed, side.right.x - 1)
-  prove ledge.right.is_inward == is_line_inside(passed, side.right.x)
-  prove every x: Int {
-    after.by_x.value_of(x)
-      == wall_between(x, is_line_inside(passed + [side], x - 1), is_line_inside(passed + [side], x))
-  } by {
-    one_more_side(passed, side, x)
-  }
-}
-
 proof fn none_is_missed(shape: Shape, sides: [Side], ledges: [Ledge]) {
   require lists_sides(sides, shape), are_ledges(ledges, sides, shape)
   claim lists_ledges(ledges, shape)
