@@ -5,7 +5,7 @@ import ./syntax {
   spells_all,
 }
 
-const byte_order_mark = "\u{feff}"
+pub const byte_order_mark = "\u{feff}"
 const excerpt_bytes = 60
 
 pub type Outline { pub readonly edges: List<Edge> }

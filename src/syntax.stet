@@ -1,4 +1,5 @@
-// What the claims mean by an input's lines, points and outlines. None of this is built.
+// What the claims mean by an input's lines, points and outlines, and by a map's rows. None of this
+// is built.
 import ./geometry { Edge, Point }
 
 pub spec fn lines_of(input: [u8]) -> [[u8]] {
@@ -69,4 +70,19 @@ pub spec fn draws(line: [u8], number: Int, edges: [Edge]) -> Bool {
   (every edge in edges { edge.line == number }) and any points: List<Point> {
     spells_all(line, points) and joins(edges, points, points.size)
   }
+}
+
+// Each line of a map is a row. A CR is only part of the line's end if an LF follows it.
+pub spec fn row_of(lines: [[u8]], y: Int) -> [u8] {
+  line = lines.get(y) else return []
+  if y + 1 < lines.size and line.last() == '\r' { line[..line.size - 1] } else { line }
+}
+
+// One of these characters is written in row y, at position x.
+pub spec fn has_tile(lines: [[u8]], kinds: [u8], x: Int, y: Int) -> Bool {
+  row_of(lines, y).get(x) is some(tile) and kinds.has(tile)
+}
+
+pub spec fn is_bad_tile(lines: [[u8]], x: Int, y: Int) -> Bool {
+  row_of(lines, y).get(x) is some(tile) and tile != ' ' and not ('!' <= tile <= '~')
 }

@@ -1,0 +1,69 @@
+// Reads a level, which is a map of tiles. Each line is a row, and each character a tile.
+import ./geometry { Square }
+import ./outlines { byte_order_mark }
+import ./syntax { is_bad_tile, lines_of, row_of }
+
+// Rows keep the lengths that they were written with, so a ragged map takes no more room than its
+// text.
+pub type Level { rows: List<List<u8>> }
+
+// Both numbers are counted from 1.
+pub data BadTile { line: Int, column: Int }
+
+pub BadTile is Shown {
+  fn text(self) -> Text {
+    "line {@line}, column {@column}: expected a space or a character from ! to ~"
+  }
+}
+
+// The level has the rows that the lines give, and no tile is bad.
+pub spec fn is_written(level: Level, lines: [[u8]]) -> Bool {
+  level.rows.size == lines.size
+    and (every y in 0..lines.size { level.rows[y] == row_of(lines, y) })
+    and not has_bad_tile(lines)
+}
+
+pub spec fn has_bad_tile(lines: [[u8]]) -> Bool {
+  any square: Square { is_bad_tile(lines, square.x, square.y) }
+}
+
+spec fn is_first_bad_tile(lines: [[u8]], x: Int, y: Int) -> Bool {
+  is_bad_tile(lines, x, y) and every other: Square {
+    if is_bad_tile(lines, other.x, other.y) { y < other.y or (y == other.y and x <= other.x) }
+  }
+}
+
+pub fn Level.read(input: [u8]) -> Level {
+  spec lines = lines_of(input)
+  claim if succeeds { is_written(result, lines) }
+  claim if fails { has_bad_tile(lines) }
+  claim if fails BadTile(bad) { is_first_bad_tile(lines, bad.column - 1, bad.line - 1) }
+
+  rows = split_rows(input)
+  for y, row in rows {
+    if row.find_where(tile => tile is not ' '..='~') is some(x) {
+      fail BadTile { line: y + 1, column: x + 1 }
+    }
+  }
+
+  Level { rows }
+}
+
+fn split_rows(input: [u8]) -> List<List<u8>> {
+  spec lines = lines_of(input)
+  claim result.size == lines.size and every y in 0..lines.size { result[y] == row_of(lines, y) }
+
+  var rows = (input.strip_prefix(byte_order_mark) else input).split('\n').map(line => copy line)
+
+  // No LF follows the last row, so a CR at its end is a lone one.
+  for y in 0..rows.size - 1 {
+    if rows[y].last() == '\r' { _ = rows[y].pop() }
+  }
+
+  rows
+}
+
+// Whether there's a tile of one of these kinds at x,y, which may be off the map.
+pub fn Level.has(self, kinds: [u8], x: Int, y: Int) -> Bool {
+  @rows.get(y) is some(row) and row.get(x) is some(tile) and kinds.has(tile)
+}
