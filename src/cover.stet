@@ -13,7 +13,7 @@ pub spec fn covers_exactly(rectangles: [Rectangle], shape: Shape) -> Bool {
   }
 }
 
-spec fn layers(rectangles: [Rectangle], square: Point) -> Int {
+pub spec fn layers(rectangles: [Rectangle], square: Point) -> Int {
   rectangles.count(rectangle => covers(rectangle, square))
 }
 

@@ -9,7 +9,7 @@ pub Point is Shown {
 // A unit square, known by its low corner. Only claims use it, and its numbers have no limit.
 pub spec data Square { x: Int, y: Int }
 
-// A horizontal or vertical step of an outline. `line` is the outline's line in the input.
+// A horizontal or vertical step of an outline. `line` is where the outline begins in the input.
 pub data Edge { from: Point, to: Point, line: Int } where (from.x == to.x) != (from.y == to.y)
 
 // All the grid points from `low` to `high`, both included. It may be just a line or a point.

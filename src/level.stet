@@ -1,11 +1,13 @@
 // Reads a level, which is a map of tiles. Each line is a row, and each character a tile.
-import ./geometry { Square }
+import ./cover { layers }
+import ./geometry { Point, Rectangle, Square }
 import ./outlines { byte_order_mark }
-import ./syntax { is_bad_tile, lines_of, row_of }
+import ./syntax { has_tile, is_bad_tile, lines_of, row_of }
 
 // Rows keep the lengths that they were written with, so a ragged map takes no more room than its
 // text.
-pub type Level { rows: List<List<u8>> }
+pub type Level { rows: List<List<u8>>, pub readonly lines: ProofOnly<List<List<u8>>> }
+  claim @rows.size == @lines.size and every y in 0..@rows.size { @rows[y] == row_of(@lines, y) }
 
 // Both numbers are counted from 1.
 pub data BadTile { line: Int, column: Int }
@@ -14,13 +16,6 @@ pub BadTile is Shown {
   fn text(self) -> Text {
     "line {@line}, column {@column}: expected a space or a character from ! to ~"
   }
-}
-
-// The level has the rows that the lines give, and no tile is bad.
-pub spec fn is_written(level: Level, lines: [[u8]]) -> Bool {
-  level.rows.size == lines.size
-    and (every y in 0..lines.size { level.rows[y] == row_of(lines, y) })
-    and not has_bad_tile(lines)
 }
 
 pub spec fn has_bad_tile(lines: [[u8]]) -> Bool {
@@ -35,7 +30,7 @@ spec fn is_first_bad_tile(lines: [[u8]], x: Int, y: Int) -> Bool {
 
 pub fn Level.read(input: [u8]) -> Level {
   spec lines = lines_of(input)
-  claim if succeeds { is_written(result, lines) }
+  claim if succeeds { result.lines == lines and not has_bad_tile(lines) }
   claim if fails { has_bad_tile(lines) }
   claim if fails BadTile(bad) { is_first_bad_tile(lines, bad.column - 1, bad.line - 1) }
 
@@ -46,7 +41,7 @@ pub fn Level.read(input: [u8]) -> Level {
     }
   }
 
-  Level { rows }
+  Level { rows, lines: proof_only(lines) }
 }
 
 fn split_rows(input: [u8]) -> List<List<u8>> {
@@ -66,4 +61,25 @@ fn split_rows(input: [u8]) -> List<List<u8>> {
 // Whether there's a tile of one of these kinds at x,y, which may be off the map.
 pub fn Level.has(self, kinds: [u8], x: Int, y: Int) -> Bool {
   @rows.get(y) is some(row) and row.get(x) is some(tile) and kinds.has(tile)
+}
+
+// Returns each unbroken run of these kinds along a row, in order of y and then x.
+pub fn Level.runs(self, kinds: [u8]) -> List<Rectangle> {
+  claim every tile: Point {
+    layers(result, tile) == Int(has_tile(@lines, kinds, tile.x, tile.y))
+  }
+
+  var runs = List<Rectangle>()
+  for y, row in @rows {
+    for x, tile in row {
+      if not kinds.has(tile) { continue }
+      if edit runs.last() is some(run) and run.low.y == y and run.high.x == x {
+        run.high.x = x + 1
+      } else {
+        runs.push(Rectangle { low: Point { x, y }, high: Point { x: x + 1, y: y + 1 } })
+      }
+    }
+  }
+
+  runs
 }

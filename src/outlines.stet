@@ -119,7 +119,7 @@ fn read_point(word: [u8]) -> Point? {
 
 // Joins each point to the next, and the last to the first. A point that's repeated adds no edge, so
 // an outline may end with its first point.
-fn Outline.through(points: [Point], line: Int) -> Outline {
+pub fn Outline.through(points: [Point], line: Int) -> Outline {
   claim succeeds == is_right_angled(points)
   claim if succeeds { joins(result.edges, points, points.size) }
   claim if succeeds {

@@ -2,8 +2,10 @@
 import random
 import ./geometry { Direction }
 import ./grids { Grid }
+import ./level { Level }
 import ./shape { Shape, Touch }
 import ./tile_maps { TileMap }
+import ./tracing
 
 // Writes the outlines in any order, each from any point and in either direction. An outline keeps
 // none, some or all of the points between its corners.
@@ -103,17 +105,35 @@ fn expect_in_order(lines: [Text]) {
   expect lines.map(line => numbers(line)).is_sorted_by(ends => (ends[1], ends[0]))
 }
 
+fn expect_right(map: TileMap, output: Str, preferred: Direction, fewest: Int) {
+  expect_exact_cover(map, output)
+  expect_true_counts(map, output)
+  expect_every_cut_listed(map, output)
+  expect_cuts_made(map, output, preferred)
+  expect_in_order(lines_after(output, "rectangle "))
+  expect_in_order(lines_after(output, "cut "))
+  expect count_of(output, "minimum") == fewest
+}
+
 fn expect_model_agrees(map: TileMap, grid: Grid, edit rng: random.Rng) {
   fewest = map.fewest_rectangles()
   for preferred in Direction.all {
     output = grid.in_tiles(output_for(write_input(map, grid, edit rng), preferred))
-    expect_exact_cover(map, output)
-    expect_true_counts(map, output)
-    expect_every_cut_listed(map, output)
-    expect_cuts_made(map, output, preferred)
-    expect_in_order(lines_after(output, "rectangle "))
-    expect_in_order(lines_after(output, "cut "))
-    expect count_of(output, "minimum") == fewest
+    expect_right(map, output, preferred, fewest)
+  }
+}
+
+// Gives the map as tiles. If its outlines would be accepted, they have to get the same report.
+fn expect_right_as_tiles(map: TileMap, edit rng: random.Rng) {
+  fewest = map.fewest_rectangles()
+  shape = tracing.trace_shape(Level.read(map.drawing()), "#") else panic("a map has a tile")
+  for preferred in Direction.all {
+    output = render(Partition.of(shape, preferred), lists_cuts: true)
+    expect_right(map, output, preferred, fewest)
+    if not map.is_pinched() {
+      outlines = write_input(map, Grid.unit(map.width, map.height), edit rng)
+      expect output == output_for(outlines, preferred)
+    }
   }
 }
 
@@ -146,4 +166,21 @@ test "the answer doesn't depend on how the outlines are written" (seed: u32, pre
   grid = Grid.random(edit rng, 12, 12)
   first = output_for(write_input(map, grid, edit rng), preferred)
   expect output_for(write_input(map, grid, edit rng), preferred) == first
+}
+
+test "every 4 by 4 map that's given as tiles gets the fewest rectangles" {
+  set_time_limit(120s)
+  var rng = random.new(1)
+  for bits in 1..(1 << 16) {
+    map = TileMap.filled_by(4, 4, (x, y) => ((bits >> (4 * y + x)) & 1) == 1)
+    expect_right_as_tiles(map, edit rng)
+  }
+}
+
+test "random maps that are given as tiles get the fewest rectangles" (seed: u32) {
+  set_time_limit(120s)
+  var rng = random.new(seed)
+  (width, height) = (rng.between(5, 9), rng.between(5, 14))
+  expect_right_as_tiles(TileMap.noise(edit rng, width, height), edit rng)
+  expect_right_as_tiles(TileMap.random(edit rng, width, height), edit rng)
 }

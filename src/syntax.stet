@@ -83,6 +83,10 @@ pub spec fn has_tile(lines: [[u8]], kinds: [u8], x: Int, y: Int) -> Bool {
   row_of(lines, y).get(x) is some(tile) and kinds.has(tile)
 }
 
+pub spec fn has_any_tile(lines: [[u8]], kinds: [u8]) -> Bool {
+  any tile: Point { has_tile(lines, kinds, tile.x, tile.y) }
+}
+
 pub spec fn is_bad_tile(lines: [[u8]], x: Int, y: Int) -> Bool {
   row_of(lines, y).get(x) is some(tile) and tile != ' ' and not ('!' <= tile <= '~')
 }

@@ -26,6 +26,25 @@ pub fn TileMap.random(edit rng: random.Rng, width: Int, height: Int) -> TileMap 
   map
 }
 
+// Makes a map of scattered tiles, which often meet only at a corner. It always has one at 0,0.
+pub fn TileMap.noise(edit rng: random.Rng, width: Int, height: Int) -> TileMap {
+  share_solid = F64(rng.between(40, 95)) / 100.0
+  TileMap.filled_by(width, height, (x, y) => (x, y) == (0, 0) or rng.chance(share_solid))
+}
+
+pub fn TileMap.drawing(self) -> Text {
+  var text = ""
+  for y in 0..@height {
+    for x in 0..@width {
+      text.push(if @has(x, y) { '#' } else { '.' })
+    }
+
+    text.push('\n')
+  }
+
+  text
+}
+
 fn TileMap.flip(edit self, x: Int, y: Int) {
   if not @solid.add((x, y)) { _ = @solid.swap_remove((x, y)) }
 }
@@ -133,22 +152,25 @@ pub fn TileMap.joining_cuts(self) -> List<Text> {
   cuts
 }
 
-pub fn TileMap.pieces(self) -> Int { count_regions(@solid) }
+const by_sides: List<(Int, Int)> = [(-1, 0), (1, 0), (0, -1), (0, 1)]
+const by_corners: List<(Int, Int)> = [(-1, -1), (1, -1), (-1, 1), (1, 1)]
+
+pub fn TileMap.pieces(self) -> Int { count_regions(@solid, by_sides) }
 
 // The gaps, in a map with a margin around it, are the holes and the outside.
 pub fn TileMap.holes(self) -> Int {
   gaps = TileMap.filled_by(@width + 2, @height + 2, (x, y) => not @has(x - 1, y - 1))
-  count_regions(gaps.solid) - 1
+  count_regions(gaps.solid, by_sides + by_corners) - 1
 }
 
-fn count_regions(tiles: Set<(Int, Int)>) -> Int {
+fn count_regions(tiles: Set<(Int, Int)>, joins: [(Int, Int)]) -> Int {
   var seen = Set<(Int, Int)>(), regions = 0
   for start in tiles {
     if not seen.has(start) { regions += 1 }
     var pending: List<(Int, Int)> = [start]
     while pending.pop() is some((x, y)) {
       if tiles.has((x, y)) and seen.add((x, y)) {
-        pending.extend([(x - 1, y), (x + 1, y), (x, y - 1), (x, y + 1)])
+        pending.extend(joins.map(((dx, dy)) => (x + dx, y + dy)))
       }
     }
   }
