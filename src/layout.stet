@@ -2,6 +2,7 @@
 import ./geometry { Point, Rectangle }
 import ./matching { Choice }
 import ./partition { Partition }
+import ./sections { Section }
 import ./syntax { spells }
 
 pub spec fn report_text(partition: Partition, lists_cuts: Bool) -> [u8] {
@@ -12,6 +13,15 @@ pub spec fn report_text(partition: Partition, lists_cuts: Bool) -> [u8] {
   }
 
   rectangle_lines(partition.rectangles) + cuts + "\n" + count_lines(partition) + "\n"
+}
+
+pub spec fn sections_text(sections: [Section], lists_cuts: Bool) -> [u8] {
+  total = sections.sum(section => section.partition.rectangles.size)
+  sections.flat_map(section => section_text(section, lists_cuts)) + labeled("total: ", total) + "\n"
+}
+
+pub spec fn section_text(section: Section, lists_cuts: Bool) -> [u8] {
+  "kind: " + [section.kind] + "\n" + report_text(section.partition, lists_cuts) + "\n"
 }
 
 pub spec fn rectangle_lines(rectangles: [Rectangle]) -> [u8] {

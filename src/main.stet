@@ -1,21 +1,33 @@
-// The command: it reads a shape from a file or standard input, and prints its partition.
+// The command: it reads outlines or a map from a file or standard input, and prints the report.
 import cli
 import io
 import system
 import ./geometry { Direction }
-import ./layout { report_text }
+import ./layout { report_text, sections_text }
+import ./level { Level, has_bad_tile }
 import ./outlines { are_drawn }
 import ./partition { Partition, is_right }
 import ./report
+import ./sections { Section, are_sections, divide_each_kind }
 import ./shape { Shape, has_fault, never_touch }
-import ./syntax { lines_of }
+import ./syntax { has_kind, lines_of }
 
 // Divides a right-angled shape into the fewest rectangles. Each line of FILE, or of standard input,
 // is an outline such as "0,0 4,0 4,3 0,3". An outline inside another is a hole.
+//
+// With --tiles, each line is a row of a map, and each character a tile. A dot or a space is empty,
+// and every other character from ! to ~ is a kind of tile. The first tile covers 0,0 to 1,1, and y
+// grows down the file. This room has walls, a door and some water:
+//
+//     ##D##
+//     #.~.#
+//     #####
+//
 data Options {
   file: cli.FileOrDash?,
   prefer: Direction = :horizontal,  // which way to cut, where that costs no rectangle
   cuts: Bool,  // also list the joining cuts that are made, and the cuts matched with them
+  tiles: Bool,  // read a map, and divide each kind of tile separately
 }
 
 Options is cli.Cli { file as "FILE", prefer as "--prefer" }
@@ -33,8 +45,16 @@ fn read_input(file: cli.FileOrDash?) -> List<u8> {
   io.reader_or_stdin(file?.path()).read_all()
 }
 
+spec fn answers(output: [u8], input: [u8], options: Options) -> Bool {
+  if options.tiles {
+    answers_map(output, input, options)
+  } else {
+    answers_outlines(output, input, options.cuts)
+  }
+}
+
 // The output is the report of a right partition of the shape that the input draws.
-spec fn answers(output: [u8], input: [u8], lists_cuts: Bool) -> Bool {
+spec fn answers_outlines(output: [u8], input: [u8], lists_cuts: Bool) -> Bool {
   any shape: Shape, solved: Partition {
     are_drawn(shape.outlines, lines_of(input))
       and never_touch(shape.outlines)
@@ -43,11 +63,29 @@ spec fn answers(output: [u8], input: [u8], lists_cuts: Bool) -> Bool {
   }
 }
 
-fn answer(input: [u8], options: Options) -> Text {
-  claim if succeeds { answers(result, input, options.cuts) }
-  claim if fails { has_fault(lines_of(input)) }
+// The output is the report of a right partition of each kind of tile.
+spec fn answers_map(output: [u8], input: [u8], options: Options) -> Bool {
+  not is_refused(input, options) and any sections: List<Section> {
+    are_sections(sections, lines_of(input)) and output == sections_text(sections, options.cuts)
+  }
+}
 
-  report.render(Partition.of(Shape.read(input), options.prefer), lists_cuts: options.cuts)
+// A map is refused if it has a bad character, or nothing to cover.
+spec fn is_refused(input: [u8], options: Options) -> Bool {
+  lines = lines_of(input)
+  if not options.tiles { return has_fault(lines) }
+  has_bad_tile(lines) or every kind: u8 { not has_kind(lines, kind) }
+}
+
+fn answer(input: [u8], options: Options) -> Text {
+  claim if succeeds { answers(result, input, options) }
+  claim if fails { is_refused(input, options) }
+
+  if not options.tiles {
+    return report.render(Partition.of(Shape.read(input), options.prefer), lists_cuts: options.cuts)
+  }
+
+  report.render_sections(divide_each_kind(Level.read(input), options.prefer), options.cuts)
 }
 
 // Prints the message on standard error, with any control characters escaped, and returns the code.
@@ -64,14 +102,14 @@ fn run(options: Options) -> u8 {
   // It only exits with 0 once it has printed the answer to what it read, and nothing else.
   claim if result == 0 {
     any read_input(_) returned input {
-      io.printed() is some(output) and answers(output, input, options.cuts)
+      io.printed() is some(output) and answers(output, input, options)
     }
   }
 
-  // Any other code has a true cause, so a sound shape is never turned away.
+  // Any other code has a true cause, so a sound input is never turned away.
   claim match result {
     0 => true
-    main.exit_refused => any read_input(_) returned input { has_fault(lines_of(input)) }
+    main.exit_refused => any read_input(_) returned input { is_refused(input, options) }
     main.exit_unreadable => read_input failed _
     main.exit_output_lost => io.with_stdout failed _
     else => false

@@ -92,13 +92,93 @@ test "a reader that goes away ends the tool with 141" with scenarios {
 }
 
 // Changes one byte of a valid input, or truncates the input there.
-test "damaged input is answered or refused, with no panic or hang" (position: u16, new_byte: u8?) {
+test "damaged input is answered or refused, with no panic or hang" (
+  position: u16,
+  new_byte: u8?,
+  tiles: Bool,
+) {
   var input = copy "# frame\n-1,0 3,0 5,0 5,5 -1,5 -1,0\r\n1,1 2,1 2,2 1,2\n".bytes
   index = Int(position) % input.size
   if new_byte is some(byte) { input[index] = byte } else { input.truncate(index) }
-  options = Options { file: none, cuts: true }
+  options = Options { file: none, cuts: true, tiles }
   _ = tasks.isolated(
     limits: tasks.Limits { cpu: :total(1s), memory: 1 << 28 },
     () => (answer(input, options) catch e { "{e}" }).size,
   )
+}
+
+test "--tiles accepts a ring that only closes at a corner" with scenarios {
+  stdout = """
+    kind: #
+    rectangle 0,0 2,1
+    rectangle 0,1 1,2
+    rectangle 2,1 3,2
+    rectangle 0,2 3,3
+
+    pieces: 1
+    holes: 0
+    inward corners: 3
+    joining cuts found: 0
+    matched pairs: 0
+    joining cuts made: 0
+    single cuts: 3
+    minimum: 4 = 1 piece + 0 joining cuts + 3 single cuts - 0 holes
+
+    total: 4
+
+    """
+
+  with_tool(() => {
+    expect run_command("--tiles", input: "##.\n#.#\n###\n") == CommandResult { stdout }
+  })
+}
+
+test "--tiles reports each kind, and then the total" with scenarios {
+  stdout = """
+    kind: #
+    rectangle 0,0 1,4
+    rectangle 1,0 2,1
+    rectangle 2,0 3,2
+    rectangle 3,0 4,4
+    rectangle 1,2 2,4
+    rectangle 2,3 3,4
+
+    pieces: 1
+    holes: 1
+    inward corners: 6
+    joining cuts found: 0
+    matched pairs: 0
+    joining cuts made: 0
+    single cuts: 6
+    minimum: 6 = 1 piece + 0 joining cuts + 6 single cuts - 1 hole
+
+    kind: ~
+    rectangle 1,1 2,2
+    rectangle 2,2 3,3
+
+    pieces: 2
+    holes: 0
+    inward corners: 0
+    joining cuts found: 0
+    matched pairs: 0
+    joining cuts made: 0
+    single cuts: 0
+    minimum: 2 = 2 pieces + 0 joining cuts + 0 single cuts - 0 holes
+
+    total: 8
+
+    """
+
+  with_tool(() => {
+    expect run_command("--tiles --prefer vertical", input: "####\n#~##\n##~#\n####\n")
+      == CommandResult { stdout }
+  })
+}
+
+test "a bad or empty map exits with 1, and prints only the reason" with scenarios {
+  with_tool(() => {
+    expect run_command("--tiles", input: "####\n#.\t#\n\t###\n")
+      == refusal("line 2, column 3: expected a space or a character from ! to ~")
+    expect run_command("--tiles", input: ". .\n") == refusal("the map has no tiles to cover")
+  })
 }

@@ -1,6 +1,7 @@
 // Writes a partition as text: its rectangles, and then the counts behind their number.
 import ./layout
 import ./partition { Partition }
+import ./sections { Section }
 
 pub fn render(partition: Partition, lists_cuts: Bool = false) -> Text {
   claim result == layout.report_text(partition, lists_cuts)
@@ -14,6 +15,18 @@ pub fn render(partition: Partition, lists_cuts: Bool = false) -> Text {
 
   if lists_cuts and not partition.choices.is_empty() { text.add("\n{cut_list(partition)}") }
   text.add("\n{evidence(partition)}\n")
+  text
+}
+
+pub fn render_sections(sections: [Section], lists_cuts: Bool) -> Text {
+  claim result == layout.sections_text(sections, lists_cuts)
+
+  var text = ""
+  for section in sections {
+    text.add("kind: {Char(section.kind)}\n{render(section.partition, lists_cuts)}\n")
+  }
+
+  text.add("total: {sections.sum(section => section.partition.rectangles.size)}\n")
   text
 }
 

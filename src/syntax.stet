@@ -87,6 +87,11 @@ pub spec fn has_any_tile(lines: [[u8]], kinds: [u8]) -> Bool {
   any tile: Point { has_tile(lines, kinds, tile.x, tile.y) }
 }
 
+// A dot is empty, and so is a space.
+pub spec fn has_kind(lines: [[u8]], kind: u8) -> Bool {
+  '!' <= kind <= '~' and kind != '.' and has_any_tile(lines, [kind])
+}
+
 pub spec fn is_bad_tile(lines: [[u8]], x: Int, y: Int) -> Bool {
   row_of(lines, y).get(x) is some(tile) and tile != ' ' and not ('!' <= tile <= '~')
 }

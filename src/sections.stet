@@ -1,0 +1,59 @@
+// Divides a level's tiles into the fewest rectangles. Each kind has its own section of the report.
+import ./cover { layers }
+import ./geometry { Direction, Point }
+import ./level { Level }
+import ./partition { Partition, is_right }
+import ./shape { Shape }
+import ./syntax { has_any_tile, has_kind, has_tile }
+import ./tracing { is_traced, trace_shape }
+
+pub data Section { kind: Ascii, partition: Partition }
+
+pub data NoTiles {}
+
+pub NoTiles is Shown {
+  fn text(self) -> Text { "the map has no tiles to cover" }
+}
+
+// The partition is right for the shape that these kinds make together. Each of their tiles is in
+// one rectangle, and every other tile is in none.
+pub spec fn divides(partition: Partition, lines: [[u8]], kinds: [u8]) -> Bool {
+  (any shape: Shape {
+    is_traced(shape, lines, kinds) and is_right(partition, shape)
+  })
+    and every tile: Point {
+      layers(partition.rectangles, tile) == Int(has_tile(lines, kinds, tile.x, tile.y))
+    }
+}
+
+// There's a section for each kind that's present, in ASCII order, and it divides just that kind.
+pub spec fn are_sections(sections: [Section], lines: [[u8]]) -> Bool {
+  (every kind: u8 {
+    has_kind(lines, kind) == any section in sections { section.kind == kind }
+  })
+    and (every i in 1..sections.size { sections[i - 1].kind < sections[i].kind })
+    and every section in sections { divides(section.partition, lines, [section.kind]) }
+}
+
+// Treats the kinds as one shape. Returns none if the level has none of them.
+fn divide(level: Level, kinds: [u8], preferred: Direction) -> Partition? {
+  claim (result is not none) == has_any_tile(level.lines, kinds)
+  claim if result is some(partition) { divides(partition, level.lines, kinds) }
+
+  Partition.of(try trace_shape(level, kinds), preferred)
+}
+
+pub fn divide_each_kind(level: Level, preferred: Direction) -> List<Section> {
+  claim succeeds == any kind: u8 { has_kind(level.lines, kind) }
+  claim if succeeds { are_sections(result, level.lines) }
+
+  var sections = List<Section>()
+  for kind in u8('!')..=u8('~') {
+    if kind != '.' and divide(level, [kind], preferred) is some(partition) {
+      sections.push(Section { kind, partition })
+    }
+  }
+
+  if sections.is_empty() { fail NoTiles {} }
+  sections
+}

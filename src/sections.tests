@@ -1,0 +1,38 @@
+import random
+import ./tile_maps { TileMap }
+
+test "every character from ! to ~ but the dot is a kind, and they come in ASCII order" {
+  characters = List.filled_by(95, i => u8(32 + i))
+  kinds =
+    divide_each_kind(Level.read(characters.reversed()), :horizontal).map(section => section.kind)
+  expect kinds == characters.filter(character => character != ' ' and character != '.')
+}
+
+test "a map with only dots, spaces and blank lines has no tiles" {
+  level = Level.read(each("", "\n\r\n", ". .\n ", "\u{feff}"))
+  expect divide_each_kind(level, :horizontal) fails NoTiles {}
+}
+
+// The rows have different lengths, and the first begins with a wall.
+fn random_rows(edit rng: random.Rng) -> List<List<u8>> {
+  tiles = "######~~~D. "
+  var rows = List.filled_by(8, _ => List.filled_by(rng.below(9), _ => tiles[rng.below(tiles.size)]))
+  rows[0].insert(0, '#')
+  rows
+}
+
+// Draws just these kinds, as walls. report.tests compares such maps with the model.
+fn divided_alone(rows: [List<u8>], kinds: [u8], preferred: Direction) -> Partition? {
+  map = TileMap.filled_by(9, 8, (x, y) => x < rows[y].size and kinds.has(rows[y][x]))
+  divide(Level.read(map.drawing()), "#", preferred)
+}
+
+test "each kind is divided as if the rest were empty" (seed: u32, preferred: Direction) {
+  var rng = random.new(seed)
+  rows = random_rows(edit rng)
+  expected = "#D~".bytes.filter_map(kind => {
+    divided_alone(rows, [kind], preferred).map(partition => Section { kind, partition })
+  })
+
+  expect divide_each_kind(Level.read(rows.join("\n")), preferred) == expected
+}
