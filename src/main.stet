@@ -8,29 +8,40 @@ import ./level { Level, has_bad_tile }
 import ./outlines { are_drawn }
 import ./partition { Partition, is_right }
 import ./report
-import ./sections { Section, are_sections, divide_each_kind }
+import ./sections { Section, are_sections, divide_each_kind, divide_merged, divides }
 import ./shape { Shape, has_fault, never_touch }
-import ./syntax { has_kind, lines_of }
+import ./syntax { has_any_tile, has_kind, lines_of }
 
 // Divides a right-angled shape into the fewest rectangles. Each line of FILE, or of standard input,
 // is an outline such as "0,0 4,0 4,3 0,3". An outline inside another is a hole.
 //
 // With --tiles, each line is a row of a map, and each character a tile. A dot or a space is empty,
 // and every other character from ! to ~ is a kind of tile. The first tile covers 0,0 to 1,1, and y
-// grows down the file. This room has walls, a door and some water:
+// grows down the file. This map has some water, walls and a door:
 //
-//     ##D##
-//     #.~.#
-//     #####
+//     ~~##D##
+//     ~.#...#
+//     ..#####
 //
 data Options {
   file: cli.FileOrDash?,
   prefer: Direction = :horizontal,  // which way to cut, where that costs no rectangle
   cuts: Bool,  // also list the joining cuts that are made, and the cuts matched with them
   tiles: Bool,  // read a map, and divide each kind of tile separately
+  // with --tiles, treat these characters as one shape, and all others as empty
+  solid: cli.AnyText?,
+}
+  where tiles or solid is none, "--solid needs --tiles",
+    solid is not some(chars) or are_tiles(chars.text()),
+    "--solid takes one or more characters from ! to ~"
+
+fn are_tiles(text: Str) -> Bool {
+  not text.is_empty() and text.bytes.all(byte => byte is '!'..='~')
 }
 
-Options is cli.Cli { file as "FILE", prefer as "--prefer" }
+Options is cli.Cli {
+  file as "FILE", prefer as "--prefer", solid as "--solid CHARS"
+}
 
 const exit_refused: u8 = 1
 const exit_unreadable: u8 = 2
@@ -63,10 +74,16 @@ spec fn answers_outlines(output: [u8], input: [u8], lists_cuts: Bool) -> Bool {
   }
 }
 
-// The output is the report of a right partition of each kind of tile.
+// The output is the report of a right partition of the merged kinds, or else of each kind.
 spec fn answers_map(output: [u8], input: [u8], options: Options) -> Bool {
-  not is_refused(input, options) and any sections: List<Section> {
-    are_sections(sections, lines_of(input)) and output == sections_text(sections, options.cuts)
+  lines = lines_of(input)
+  not is_refused(input, options) and match options.solid {
+    some(solid) => any solved: Partition {
+      divides(solved, lines, solid.text()) and output == report_text(solved, options.cuts)
+    }
+    none => any sections: List<Section> {
+      are_sections(sections, lines) and output == sections_text(sections, options.cuts)
+    }
   }
 }
 
@@ -74,7 +91,10 @@ spec fn answers_map(output: [u8], input: [u8], options: Options) -> Bool {
 spec fn is_refused(input: [u8], options: Options) -> Bool {
   lines = lines_of(input)
   if not options.tiles { return has_fault(lines) }
-  has_bad_tile(lines) or every kind: u8 { not has_kind(lines, kind) }
+  has_bad_tile(lines) or match options.solid {
+    some(solid) => not has_any_tile(lines, solid.text())
+    none => every kind: u8 { not has_kind(lines, kind) }
+  }
 }
 
 fn answer(input: [u8], options: Options) -> Text {
@@ -85,7 +105,11 @@ fn answer(input: [u8], options: Options) -> Text {
     return report.render(Partition.of(Shape.read(input), options.prefer), lists_cuts: options.cuts)
   }
 
-  report.render_sections(divide_each_kind(Level.read(input), options.prefer), options.cuts)
+  map = Level.read(input)
+  match options.solid {
+    some(solid) => report.render(divide_merged(map, solid.text(), options.prefer), options.cuts)
+    none => report.render_sections(divide_each_kind(map, options.prefer), options.cuts)
+  }
 }
 
 // Prints the message on standard error, with any control characters escaped, and returns the code.

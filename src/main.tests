@@ -100,7 +100,7 @@ test "damaged input is answered or refused, with no panic or hang" (
   var input = copy "# frame\n-1,0 3,0 5,0 5,5 -1,5 -1,0\r\n1,1 2,1 2,2 1,2\n".bytes
   index = Int(position) % input.size
   if new_byte is some(byte) { input[index] = byte } else { input.truncate(index) }
-  options = Options { file: none, cuts: true, tiles }
+  options = Options { file: none, cuts: true, tiles, solid: none }
   _ = tasks.isolated(
     limits: tasks.Limits { cpu: :total(1s), memory: 1 << 28 },
     () => (answer(input, options) catch e { "{e}" }).size,
@@ -180,5 +180,60 @@ test "a bad or empty map exits with 1, and prints only the reason" with scenario
     expect run_command("--tiles", input: "####\n#.\t#\n\t###\n")
       == refusal("line 2, column 3: expected a space or a character from ! to ~")
     expect run_command("--tiles", input: ". .\n") == refusal("the map has no tiles to cover")
+  })
+}
+
+test "--solid with a dot selects only the dots that are written" with scenarios {
+  stdout = """
+    rectangle 1,1 3,2
+    rectangle 0,2 1,4
+
+    pieces: 2
+    holes: 0
+    inward corners: 0
+    joining cuts found: 0
+    matched pairs: 0
+    joining cuts made: 0
+    single cuts: 0
+    minimum: 2 = 2 pieces + 0 joining cuts + 0 single cuts - 0 holes
+
+    """
+
+  with_tool(() => {
+    expect run_command("--tiles --solid .", input: "\r\n ..#\r\n.\r\n.") == CommandResult { stdout }
+  })
+}
+
+test "--solid may repeat a kind, name a missing one, or begin with a dash" with scenarios {
+  solid = each(" +-", " ++X-", " -+", " --+", "=-+")
+  with_tool(() => {
+    expect run_command("--tiles --solid{solid}", input: "-+-\n~+\n.-#")
+      == CommandResult { stdout: tee_report }
+  })
+}
+
+test "--solid refuses a map with none of its kinds, or with a bad character" with scenarios {
+  with_tool(() => {
+    expect run_command("--tiles --solid #", input: "..~\n.~~\n")
+      == refusal("the map has no tiles to cover")
+    expect run_command("--tiles --solid #", input: "~é")
+      == refusal("line 1, column 2: expected a space or a character from ! to ~")
+  })
+}
+
+fn expect_wrong_option(arguments: Str, option: Str) {
+  ended = run_command(arguments, input: tee)
+  expect ended.exit_code == 2 and ended.stdout == "" and ended.stderr.contains(option)
+}
+
+test "--solid with a bad value or without --tiles exits with 2" with scenarios {
+  arguments = each("--solid 0", "--tiles --solid=", "--tiles --solid 0é", "--tiles --solid '0 1'")
+  with_tool(() => expect_wrong_option(arguments, "--solid"))
+}
+
+// The help would leave out a row that began with #.
+test "--help shows a map" with scenarios {
+  with_tool(() => {
+    expect run_command("--help").stdout.contains("\n~~##D##\n~.#...#\n..#####\n")
   })
 }

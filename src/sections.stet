@@ -1,4 +1,5 @@
-// Divides a level's tiles into the fewest rectangles. Each kind has its own section of the report.
+// Divides a level's tiles into the fewest rectangles. Unless kinds are merged, each has its own
+// section of the report.
 import ./cover { layers }
 import ./geometry { Direction, Point }
 import ./level { Level }
@@ -41,6 +42,13 @@ fn divide(level: Level, kinds: [u8], preferred: Direction) -> Partition? {
   claim if result is some(partition) { divides(partition, level.lines, kinds) }
 
   Partition.of(try trace_shape(level, kinds), preferred)
+}
+
+pub fn divide_merged(level: Level, kinds: [u8], preferred: Direction) -> Partition {
+  claim succeeds == has_any_tile(level.lines, kinds)
+  claim if succeeds { divides(result, level.lines, kinds) }
+
+  divide(level, kinds, preferred) else fail NoTiles {}
 }
 
 pub fn divide_each_kind(level: Level, preferred: Direction) -> List<Section> {

@@ -36,3 +36,12 @@ test "each kind is divided as if the rest were empty" (seed: u32, preferred: Dir
 
   expect divide_each_kind(Level.read(rows.join("\n")), preferred) == expected
 }
+
+test "merged kinds are divided as if they were one" (seed: u32, preferred: Direction) {
+  var rng = random.new(seed)
+  rows = random_rows(edit rng)
+  for kinds in ["#", "D#X#", "#~.", ".D~#"] {
+    expect divide_merged(Level.read(rows.join("\n")), kinds, preferred)
+      == divided_alone(rows, kinds, preferred)
+  }
+}
