@@ -3,37 +3,44 @@ import ./geometry { Point, Rectangle }
 import ./matching { Choice }
 import ./partition { Partition }
 import ./sections { Section }
+import ./styles { Style, TileSize }
 import ./syntax { spells }
 
-pub spec fn report_text(partition: Partition, lists_cuts: Bool) -> [u8] {
-  cuts: [u8] = if lists_cuts and partition.choices.size > 0 {
-    "\n" + cut_lines(partition.choices)
+pub spec fn report_text(partition: Partition, style: Style) -> [u8] {
+  cuts: [u8] = if style.lists_cuts and partition.choices.size > 0 {
+    "\n" + cut_lines(partition.choices, style.tile_size)
   } else {
     []
   }
 
-  rectangle_lines(partition.rectangles) + cuts + "\n" + count_lines(partition) + "\n"
+  rectangle_lines(partition.rectangles, style.tile_size)
+    + cuts
+    + "\n"
+    + count_lines(partition)
+    + "\n"
 }
 
-pub spec fn sections_text(sections: [Section], lists_cuts: Bool) -> [u8] {
+pub spec fn sections_text(sections: [Section], style: Style) -> [u8] {
   total = sections.sum(section => section.partition.rectangles.size)
-  sections.flat_map(section => section_text(section, lists_cuts)) + labeled("total: ", total) + "\n"
+  sections.flat_map(section => section_text(section, style)) + labeled("total: ", total) + "\n"
 }
 
-pub spec fn section_text(section: Section, lists_cuts: Bool) -> [u8] {
-  "kind: " + [section.kind] + "\n" + report_text(section.partition, lists_cuts) + "\n"
+pub spec fn section_text(section: Section, style: Style) -> [u8] {
+  "kind: " + [section.kind] + "\n" + report_text(section.partition, style) + "\n"
 }
 
-pub spec fn rectangle_lines(rectangles: [Rectangle]) -> [u8] {
-  rectangles.flat_map(rectangle => "rectangle " + span(rectangle.low, rectangle.high) + "\n")
+pub spec fn rectangle_lines(rectangles: [Rectangle], size: TileSize) -> [u8] {
+  rectangles.flat_map(rectangle => "rectangle " + span(rectangle.low, rectangle.high, size) + "\n")
 }
 
-pub spec fn cut_lines(choices: [Choice]) -> [u8] { choices.flat_map(choice => cut_line(choice)) }
+pub spec fn cut_lines(choices: [Choice], size: TileSize) -> [u8] {
+  choices.flat_map(choice => cut_line(choice, size))
+}
 
-pub spec fn cut_line(choice: Choice) -> [u8] {
-  made = "cut " + span(choice.made.low, choice.made.high)
+pub spec fn cut_line(choice: Choice, size: TileSize) -> [u8] {
+  made = "cut " + span(choice.made.low, choice.made.high, size)
   match choice.rival {
-    some(rival) => made + " instead of " + span(rival.low, rival.high) + "\n"
+    some(rival) => made + " instead of " + span(rival.low, rival.high, size) + "\n"
     none => made + "\n"
   }
 }
@@ -61,9 +68,13 @@ pub spec fn amount(count: Int, noun: [u8]) -> [u8] {
   if count == 1 { "1 " + noun } else { signed_decimal(count) + " " + noun + "s" }
 }
 
-spec fn span(low: Point, high: Point) -> [u8] { written(low) + " " + written(high) }
+pub spec fn span(low: Point, high: Point, size: TileSize) -> [u8] {
+  written(low, size) + " " + written(high, size)
+}
 
-spec fn written(point: Point) -> [u8] { signed_decimal(point.x) + "," + signed_decimal(point.y) }
+spec fn written(point: Point, size: TileSize) -> [u8] {
+  signed_decimal(point.x * size.width) + "," + signed_decimal(point.y * size.height)
+}
 
-// A point that's printed would be read as that same point.
-pub proof fn point_reads_back(point: Point) { claim spells(written(point), point) }
+// With no tile size, a point that's printed would be read as that same point.
+pub proof fn point_reads_back(point: Point) { claim spells(written(point, TileSize {}), point) }

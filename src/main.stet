@@ -10,6 +10,7 @@ import ./partition { Partition, is_right }
 import ./report
 import ./sections { Section, are_sections, divide_each_kind, divide_merged, divides }
 import ./shape { Shape, has_fault, never_touch }
+import ./styles { Style, TileSize }
 import ./syntax { has_any_tile, has_kind, lines_of }
 
 // Divides a right-angled shape into the fewest rectangles. Each line of FILE, or of standard input,
@@ -28,10 +29,11 @@ data Options {
   prefer: Direction = :horizontal,  // which way to cut, where that costs no rectangle
   cuts: Bool,  // also list the joining cuts that are made, and the cuts matched with them
   tiles: Bool,  // read a map, and divide each kind of tile separately
-  // with --tiles, treat these characters as one shape, and all others as empty
-  solid: cli.AnyText?,
+  solid: cli.AnyText?,  // with --tiles, cover just these characters, as one shape
+  tile_size: TileSize?,  // with --tiles, multiply every x by W and y by H; one number sets both
 }
   where tiles or solid is none, "--solid needs --tiles",
+    tiles or tile_size is none, "--tile-size needs --tiles",
     solid is not some(chars) or are_tiles(chars.text()),
     "--solid takes one or more characters from ! to ~"
 
@@ -40,7 +42,11 @@ fn are_tiles(text: Str) -> Bool {
 }
 
 Options is cli.Cli {
-  file as "FILE", prefer as "--prefer", solid as "--solid CHARS"
+  file as "FILE", prefer as "--prefer", solid as "--solid CHARS", tile_size as "--tile-size W,H"
+}
+
+fn Options.style(self) -> Style {
+  Style { lists_cuts: @cuts, tile_size: @tile_size else TileSize {} }
 }
 
 const exit_refused: u8 = 1
@@ -60,17 +66,17 @@ spec fn answers(output: [u8], input: [u8], options: Options) -> Bool {
   if options.tiles {
     answers_map(output, input, options)
   } else {
-    answers_outlines(output, input, options.cuts)
+    answers_outlines(output, input, options.style())
   }
 }
 
 // The output is the report of a right partition of the shape that the input draws.
-spec fn answers_outlines(output: [u8], input: [u8], lists_cuts: Bool) -> Bool {
+spec fn answers_outlines(output: [u8], input: [u8], style: Style) -> Bool {
   any shape: Shape, solved: Partition {
     are_drawn(shape.outlines, lines_of(input))
       and never_touch(shape.outlines)
       and is_right(solved, shape)
-      and output == report_text(solved, lists_cuts)
+      and output == report_text(solved, style)
   }
 }
 
@@ -79,10 +85,10 @@ spec fn answers_map(output: [u8], input: [u8], options: Options) -> Bool {
   lines = lines_of(input)
   not is_refused(input, options) and match options.solid {
     some(solid) => any solved: Partition {
-      divides(solved, lines, solid.text()) and output == report_text(solved, options.cuts)
+      divides(solved, lines, solid.text()) and output == report_text(solved, options.style())
     }
     none => any sections: List<Section> {
-      are_sections(sections, lines) and output == sections_text(sections, options.cuts)
+      are_sections(sections, lines) and output == sections_text(sections, options.style())
     }
   }
 }
@@ -102,13 +108,13 @@ fn answer(input: [u8], options: Options) -> Text {
   claim if fails { is_refused(input, options) }
 
   if not options.tiles {
-    return report.render(Partition.of(Shape.read(input), options.prefer), lists_cuts: options.cuts)
+    return report.render(Partition.of(Shape.read(input), options.prefer), options.style())
   }
 
   map = Level.read(input)
   match options.solid {
-    some(solid) => report.render(divide_merged(map, solid.text(), options.prefer), options.cuts)
-    none => report.render_sections(divide_each_kind(map, options.prefer), options.cuts)
+    some(solid) => report.render(divide_merged(map, solid.text(), options.prefer), options.style())
+    none => report.render_sections(divide_each_kind(map, options.prefer), options.style())
   }
 }
 

@@ -1,6 +1,6 @@
 // These tests run the real main on a simulated machine.
 import tasks
-import server/scenarios { CommandResult, run_command, start_command }
+import server/scenarios { CommandResult, run_command, start_command, write_file }
 
 const tee = "0,0 3,0 3,1 2,1 2,3 1,3 1,1 0,1\n"
 
@@ -100,7 +100,7 @@ test "damaged input is answered or refused, with no panic or hang" (
   var input = copy "# frame\n-1,0 3,0 5,0 5,5 -1,5 -1,0\r\n1,1 2,1 2,2 1,2\n".bytes
   index = Int(position) % input.size
   if new_byte is some(byte) { input[index] = byte } else { input.truncate(index) }
-  options = Options { file: none, cuts: true, tiles, solid: none }
+  options = Options { file: none, cuts: true, tiles, solid: none, tile_size: none }
   _ = tasks.isolated(
     limits: tasks.Limits { cpu: :total(1s), memory: 1 << 28 },
     () => (answer(input, options) catch e { "{e}" }).size,
@@ -236,4 +236,79 @@ test "--help shows a map" with scenarios {
   with_tool(() => {
     expect run_command("--help").stdout.contains("\n~~##D##\n~.#...#\n..#####\n")
   })
+}
+
+test "--tile-size scales rectangles and cuts" with scenarios {
+  stdout = """
+    kind: #
+    rectangle 16,0 32,8
+    rectangle 0,8 48,16
+
+    cut 16,8 32,8
+
+    pieces: 1
+    holes: 0
+    inward corners: 2
+    joining cuts found: 1
+    matched pairs: 0
+    joining cuts made: 1
+    single cuts: 0
+    minimum: 2 = 1 piece + 1 joining cut + 0 single cuts - 0 holes
+
+    kind: ~
+    rectangle 0,0 16,8
+
+    pieces: 1
+    holes: 0
+    inward corners: 0
+    joining cuts found: 0
+    matched pairs: 0
+    joining cuts made: 0
+    single cuts: 0
+    minimum: 1 = 1 piece + 0 joining cuts + 0 single cuts - 0 holes
+
+    total: 3
+
+    """
+
+  with_tool(() => {
+    write_file("level.txt", "~#.\n###\n")
+    expect run_command("--tiles --cuts --tile-size 16,8 level.txt") == CommandResult { stdout }
+    expect run_command("--tiles --cuts --tile-size 1,1000000", input: ".#\n###\n.##").stdout
+      .contains("\ncut 1,1000000 2,1000000 instead of 1,1000000 1,2000000\n")
+  })
+}
+
+test "walls and doors can share a rectangle, and one number sets both sizes" with scenarios {
+  stdout = """
+    rectangle 0,0 160,32
+    rectangle 0,32 32,64
+    rectangle 128,32 160,64
+    rectangle 0,64 160,96
+
+    pieces: 1
+    holes: 1
+    inward corners: 4
+    joining cuts found: 0
+    matched pairs: 0
+    joining cuts made: 0
+    single cuts: 4
+    minimum: 4 = 1 piece + 0 joining cuts + 4 single cuts - 1 hole
+
+    """
+
+  with_tool(() => {
+    expect run_command("--tiles --solid D#X --tile-size 32", input: "##D##\n#.~.#\n#####\n")
+      == CommandResult { stdout }
+  })
+}
+
+test "--tile-size with a bad value exits with 2" with scenarios {
+  size = each("", "0", "1,0", "1000001", "1,1000001", "-1", "+1", "1.5", "1,", ",1", "1,1,1", "1x1")
+  with_tool(() => expect_wrong_option("--tiles --tile-size={size}", "--tile-size"))
+}
+
+test "--tile-size without --tiles exits with 2, even if it's 1" with scenarios {
+  size = each(1, 16)
+  with_tool(() => expect_wrong_option("--tile-size {size}", "--tile-size"))
 }

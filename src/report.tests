@@ -35,7 +35,7 @@ fn is_corner(outline: [(Int, Int)], step: Int) -> Bool {
 }
 
 fn output_for(input: Str, preferred: Direction) -> Text {
-  render(Partition.of(Shape.read(input), preferred), lists_cuts: true)
+  render(Partition.of(Shape.read(input), preferred), Style { lists_cuts: true })
 }
 
 // Returns the rest of each line that begins with the prefix.
@@ -128,7 +128,7 @@ fn expect_right_as_tiles(map: TileMap, edit rng: random.Rng) {
   fewest = map.fewest_rectangles()
   shape = tracing.trace_shape(Level.read(map.drawing()), "#") else panic("a map has a tile")
   for preferred in Direction.all {
-    output = render(Partition.of(shape, preferred), lists_cuts: true)
+    output = render(Partition.of(shape, preferred), Style { lists_cuts: true })
     expect_right(map, output, preferred, fewest)
     if not map.is_pinched() {
       outlines = write_input(map, Grid.unit(map.width, map.height), edit rng)
