@@ -1,0 +1,51 @@
+#!/bin/sh
+# Runs levels of a million tiles through the built program, $PROGRAM.
+set -eu
+
+# Draws a 1,000 by 1,000 level. The argument gives each tile's ASCII code from x, y and `random`.
+draw() {
+  awk 'BEGIN {
+    random = 1
+    for (y = 0; y < 1000; y++) {
+      for (x = 0; x < 1000; x++) {
+        random = random * 16807 % 2147483647
+        printf "%c", ('"$1"')
+      }
+      print ""
+    }
+  }'
+}
+
+expect_line() { grep -qxF -- "$1" out || { echo "expected '$1', but got: $(tail -n 10 out)"; exit 1; }; }
+
+expect_area() {
+  area=$(awk -F '[ ,]' '/^rectangle/ { sum += ($4 - $2) * ($5 - $3) } END { printf "%.0f", sum }' "$1")
+  [ "$area" = "$2" ] || { echo "$1: expected an area of $2, but got $area"; exit 1; }
+}
+
+# Walls, with 60 other kinds scattered in them. Both preferences give the same counts.
+draw 'random % 600 < 60 ? 48 + random % 600 : 35' > cave
+"$PROGRAM" --tiles --cuts cave > out
+"$PROGRAM" --tiles --prefer vertical cave > vertical
+expect_area out 1000000
+expect_area vertical 1000000
+[ "$(grep -c '^kind' out)" = 61 ] || { echo "cave: a kind is missing"; exit 1; }
+[ "$(grep : out)" = "$(grep : vertical)" ] || { echo "cave: the counts differ"; exit 1; }
+expect_line "total: $(grep -c '^rectangle' out)"
+
+# A checkerboard has the most corners that a level can, and tiles meet at them all.
+draw '65 + (x + y) % 2' > board
+"$PROGRAM" --tiles board > out
+expect_line 'minimum: 500000 = 500000 pieces + 0 joining cuts + 0 single cuts - 0 holes'
+expect_line 'total: 1000000'
+"$PROGRAM" --tiles --solid AB --tile-size 1000000 board > out
+expect_line 'rectangle 0,0 1000000000,1000000000'
+
+# One long row and a million blank ones, which would be a trillion tiles if the rows were padded.
+awk 'BEGIN {
+  for (i = 0; i < 1000000; i++) printf "#"
+  for (i = 0; i < 1000000; i++) print ""
+  printf "#"
+}' | "$PROGRAM" --tiles > out
+expect_line 'rectangle 0,0 1000000,1'
+expect_line 'rectangle 0,1000000 1,1000001'
