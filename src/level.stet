@@ -1,5 +1,5 @@
 // Reads a level, which is a map of tiles. Each line is a row, and each character a tile.
-import ./cover { layers }
+import ./cover { covers, layers }
 import ./geometry { Point, Rectangle, Square }
 import ./outlines { byte_order_mark }
 import ./syntax { has_tile, is_bad_tile, lines_of, row_of }
@@ -37,6 +37,7 @@ pub fn Level.read(input: [u8]) -> Level {
   rows = split_rows(input)
   for y, row in rows {
     if row.find_where(tile => tile is not ' '..='~') is some(x) {
+      prove is_bad_tile(lines, x, y)
       fail BadTile { line: y + 1, column: x + 1 }
     }
   }
@@ -71,10 +72,16 @@ pub fn Level.runs(self, kinds: [u8]) -> List<Rectangle> {
 
   var runs = List<Rectangle>()
   for y, row in @rows {
+    invariant cover_up_to(runs, @lines, kinds, 0, y)
+
     for x, tile in row {
+      invariant cover_up_to(runs, @lines, kinds, x, y)
+
       if not kinds.has(tile) { continue }
+      spec earlier = runs
       if edit runs.last() is some(run) and run.low.y == y and run.high.x == x {
         run.high.x = x + 1
+        proof one_more_tile(earlier, runs, Point { x, y })
       } else {
         runs.push(Rectangle { low: Point { x, y }, high: Point { x: x + 1, y: y + 1 } })
       }
@@ -82,4 +89,26 @@ pub fn Level.runs(self, kinds: [u8]) -> List<Rectangle> {
   }
 
   runs
+}
+
+// The runs cover just the tiles of these kinds that come before x,y.
+spec fn cover_up_to(runs: [Rectangle], lines: [[u8]], kinds: [u8], x: Int, y: Int) -> Bool {
+  (every run in runs { run.high.y == run.low.y + 1 }) and every tile: Point {
+    layers(runs, tile) == Int(
+      has_tile(lines, kinds, tile.x, tile.y) and (tile.y < y or (tile.y == y and tile.x < x))
+    )
+  }
+}
+
+proof fn one_more_tile(before: [Rectangle], after: [Rectangle], added: Point) {
+  spec last = before.size - 1
+
+  require after.size == before.size > 0, after[..last] == before[..last]
+  require every tile: Point {
+    Int(covers(after[last], tile)) == Int(covers(before[last], tile)) + Int(tile == added)
+  }
+
+  claim every tile: Point {
+    layers(after, tile) == layers(before, tile) + Int(tile == added)
+  }
 }

@@ -1,7 +1,7 @@
 // Tells which of a shape's outlines are holes. Each of the rest goes round a piece.
 import ./geometry { Point }
 import ./outlines { Outline }
-import ./region { crossed }
+import ./region { crossed, is_inside }
 import ./shape { Shape, edges_of }
 import ./sides { is_before }
 import ./survey { Ledge, lists_ledges }
@@ -30,14 +30,14 @@ pub fn count_holes(shape: Shape, ledges: [Ledge]) -> Int {
 
   var holes = 0
   for outline in shape.outlines {
-    if begins_inward(outline, ledges, proof_only(shape)) { holes += 1 }
+    if begins_with_ceiling(outline, ledges, proof_only(shape)) { holes += 1 }
   }
 
   holes
 }
 
-// An outline's lowest corner is inward just when the shape lies outside it.
-fn begins_inward(outline: Outline, ledges: [Ledge], shape: ProofOnly<Shape>) -> Bool {
+// An outline's lowest side is a ceiling just when the shape lies outside it.
+fn begins_with_ceiling(outline: Outline, ledges: [Ledge], shape: ProofOnly<Shape>) -> Bool {
   proved require lists_ledges(ledges, shape)
   claim result == is_hole(shape, outline)
 
@@ -47,9 +47,10 @@ fn begins_inward(outline: Outline, ledges: [Ledge], shape: ProofOnly<Shape>) -> 
   ]
   if ledge.left.point != lowest { panic("an outline's lowest point begins a ledge") }
 
+  prove ledge.is_floor != is_inside(shape, lowest.x, lowest.y - 1)
   proof depth_by_edges(shape.outlines, lowest.x, lowest.y - 1)
-  prove ledge.left.is_inward == (depth(shape.outlines, lowest.x, lowest.y - 1) % 2 == 1)
-  ledge.left.is_inward
+  prove ledge.is_floor != (depth(shape.outlines, lowest.x, lowest.y - 1) % 2 == 1)
+  not ledge.is_floor
 }
 
 fn lowest_point(outline: Outline) -> Point {

@@ -57,11 +57,21 @@ pub fn divide_each_kind(level: Level, preferred: Direction) -> List<Section> {
 
   var sections = List<Section>()
   for kind in u8('!')..=u8('~') {
+    invariant every other: u8 {
+      (other < kind and has_kind(level.lines, other))
+        == any section in sections { section.kind == other }
+    }
+
+    invariant every section in sections { section.kind < kind }
+    invariant every i in 1..sections.size { sections[i - 1].kind < sections[i].kind }
+    invariant every section in sections { divides(section.partition, level.lines, [section.kind]) }
+
     if kind != '.' and divide(level, [kind], preferred) is some(partition) {
       sections.push(Section { kind, partition })
     }
   }
 
   if sections.is_empty() { fail NoTiles {} }
+  prove has_kind(level.lines, sections[0].kind)
   sections
 }

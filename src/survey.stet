@@ -87,11 +87,14 @@ pub fn Survey.of(shape: Shape) -> Survey {
       survey.cuts.push(Block { low: previous, high: side.left })
     }
 
-    walls.pass(side, starts_inside, edit survey.ledges)
+    spec earlier = walls
+    proof before_pass(shape, sides, at, walls, survey.ledges)
+    walls.pass(side, starts_inside, edit survey.ledges, proof_only(shape))
+    proof after_pass(shape, sides, at, earlier, walls)
   }
 
   proof none_is_missed(shape, sides, survey.ledges)
-  proof no_cut_is_missed(shape, sides, survey.ledges, survey.cuts)
+  proof no_cut_is_missed(shape, sides, survey.cuts)
   survey
 }
 
@@ -112,25 +115,55 @@ fn Walls.nearest_left_of(self, x: Int) -> Wall? {
 }
 
 // Returns the x of the first wall to the right of this x.
-fn Walls.next_after(self, x: Int) -> Int? { @by_x.iter().greater_than(x).first()?.value.x }
+fn Walls.next_after(self, x: Int) -> Int? {
+  claim if result is some(next) { x < next and @by_x.value_of(next) is not none }
+  claim every other: Int {
+    if x < other and @by_x.value_of(other) is not none { result is some(next) and next <= other }
+  }
+
+  @by_x.iter().greater_than(x).first()?.value.x
+}
 
 // Moves the sweep line over a side, and adds its ledges. `starts_inside` says if the shape lies
 // just to its left. An end is inward exactly when the side, carried on past it, would run into the
 // shape.
-fn Walls.pass(edit self, side: Side, starts_inside: Bool, edit ledges: List<Ledge>) {
+fn Walls.pass(
+  edit self,
+  side: Side,
+  starts_inside: Bool,
+  edit ledges: List<Ledge>,
+  shape: ProofOnly<Shape>,
+) {
+  proved require is_whole(shape, side), is_below(self, shape, side)
+  proved require starts_inside == is_inside(shape, side.left.x - 1, side.left.y)
+  proved require are_ledges_up_to(ledges, side.left, shape)
+  claim are_ledges_up_to(ledges, side.right, shape)
+  claim has_passed(old self, self, shape, side.left, side.right)
+
+  spec earlier = self
   var left = Corner { point: side.left, is_inward: starts_inside }
   var is_floor = @turn(side.left.x, starts_inside)
 
-  // A wall crosses the side at each pinch, and there the shape changes sides of them both.
+  // A wall crosses the side at each pinch. There a floor turns into a ceiling, or the reverse.
   while @next_after(left.point.x) is some(x) and x < side.right.x {
+    invariant left.point.y == side.left.y and side.left.x <= left.point.x < side.right.x
+    invariant is_floor == is_inside(shape, left.point.x, side.left.y)
+    invariant ends_beside(shape, left.point.x - 1, side.left.y, left, is_floor)
+    invariant are_ledges_up_to(ledges, left.point, shape)
+    invariant has_passed(earlier, self, shape, side.left, left.point)
+
     pinch = Corner { point: Point { x, y: side.left.y }, is_inward: false }
+    proof no_wall_between(shape, side, earlier, left.point.x, x)
+    proof one_more_ledge(shape, ledges, Ledge { left, right: pinch, is_floor })
     ledges.push(Ledge { left, right: pinch, is_floor })
     (left, is_floor) = (pinch, not is_floor)
     _ = @by_x.put(x, Wall { x, has_shape_on_right: is_floor })
   }
 
-  ends_inside = @turn(side.right.x, is_floor)
-  ledges.push(Ledge { left, right: Corner { point: side.right, is_inward: ends_inside }, is_floor })
+  proof no_wall_between(shape, side, earlier, left.point.x, side.right.x)
+  right = Corner { point: side.right, is_inward: @turn(side.right.x, is_floor) }
+  proof one_more_ledge(shape, ledges, Ledge { left, right, is_floor })
+  ledges.push(Ledge { left, right, is_floor })
 }
 
 // Ends the wall at a corner's x, or begins one if there's none. It's told if the shape lies above

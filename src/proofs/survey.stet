@@ -20,12 +20,49 @@ spec fn wall_between(x: Int, left: Bool, right: Bool) -> Wall? {
   if left == right { none } else { Wall { x, has_shape_on_right: right } }
 }
 
-spec fn are_ledges(ledges: [Ledge], sides: [Side], shape: Shape) -> Bool {
-  ledges.size == sides.size and every i in 0..ledges.size {
-    ledges[i].left.point == sides[i].left
-      and ledges[i].right.point == sides[i].right
-      and is_ledge(shape, ledges[i])
+// There's a wall at x just if row y goes into the shape or out of it there.
+spec fn matches_row(walls: Walls, shape: Shape, x: Int, y: Int) -> Bool {
+  require Int.min_value() <= x <= Int.max_value()
+
+  walls.by_x.value_of(x) == wall_between(x, is_inside(shape, x - 1, y), is_inside(shape, x, y))
+}
+
+// The square stands on a floor or a ceiling.
+spec fn is_on_side(shape: Shape, x: Int, y: Int) -> Bool {
+  is_inside(shape, x, y) != is_inside(shape, x, y - 1)
+}
+
+spec fn is_whole(shape: Shape, side: Side) -> Bool {
+  (every x in side.left.x..side.right.x { is_on_side(shape, x, side.left.y) })
+    and not is_on_side(shape, side.left.x - 1, side.left.y)
+    and not is_on_side(shape, side.right.x, side.left.y)
+}
+
+spec fn are_ledges(ledges: [Ledge], passed: [Side], shape: Shape) -> Bool {
+  if passed.last() is some(last) {
+    are_ledges_up_to(ledges, last.right, shape)
+  } else {
+    ledges.size == 0
   }
+}
+
+// This is `lists_ledges`, for the part of the shape that the sweep comes to before `end`.
+spec fn are_ledges_up_to(ledges: [Ledge], end: Point, shape: Shape) -> Bool {
+  opaque
+  (every ledge in ledges {
+    is_ledge(shape, ledge) and not is_before(end, ledge.right.point)
+  })
+    and (every j in 0..ledges.size {
+      every i in 0..j { not is_before(ledges[j].left.point, ledges[i].right.point) }
+    })
+    and every square: Square {
+      if is_on_side(shape, square.x, square.y)
+          and (square.y < end.y or (square.y == end.y and square.x < end.x)) {
+        any ledge in ledges {
+          ledge.left.point.y == square.y and ledge.left.point.x <= square.x < ledge.right.point.x
+        }
+      }
+    }
 }
 
 spec fn is_nearest(walls: Walls, x: Int, nearest: Wall?) -> Bool {
@@ -91,9 +128,119 @@ proof fn column_near_side(shape: Shape, sides: [Side], at: Int, x: Int) {
   line_in_row(shape, sides, at + 1, x, side.left.y)
 }
 
+// Along a side and just past its ends, the sweep line is in the row below until it passes the side.
+proof fn around_side(shape: Shape, sides: [Side], at: Int) {
+  require lists_sides(sides, shape), 0 <= at < sides.size
+
+  spec side = sides[at]
+  claim every x in side.left.x - 1..=side.right.x {
+    is_inside(shape, x, side.left.y - 1) == is_line_inside(sides[..at], x)
+  } by {
+    column_near_side(shape, sides, at, x)
+  }
+
+  claim is_whole(shape, side)
+
+  column_near_side(shape, sides, at, side.left.x - 1)
+  column_near_side(shape, sides, at, side.right.x)
+  prove every x in side.left.x..side.right.x { is_on_side(shape, x, side.left.y) } by {
+    column_near_side(shape, sides, at, x)
+  }
+}
+
+// The walls from `left` to `right` have moved up to row y, and the rest are as they were.
+spec fn has_passed(before: Walls, after: Walls, shape: Shape, left: Point, right: Point) -> Bool {
+  every x: Int {
+    if left.x <= x <= right.x {
+      matches_row(after, shape, x, left.y)
+    } else {
+      after.by_x.value_of(x) == before.by_x.value_of(x)
+    }
+  }
+}
+
+spec fn is_below(walls: Walls, shape: Shape, side: Side) -> Bool {
+  every x: Int {
+    if side.left.x <= x <= side.right.x { matches_row(walls, shape, x, side.left.y - 1) }
+  }
+}
+
+proof fn before_pass(shape: Shape, sides: [Side], at: Int, walls: Walls, ledges: [Ledge]) {
+  require lists_sides(sides, shape), 0 <= at < sides.size
+  require are_walls(walls, sides[..at]), are_ledges(ledges, sides[..at], shape)
+
+  spec side = sides[at]
+  claim is_whole(shape, side) and is_below(walls, shape, side)
+  claim is_inside(shape, side.left.x - 1, side.left.y)
+    == is_line_inside(sides[..at], side.left.x - 1)
+  claim are_ledges_up_to(ledges, side.left, shape) by { no_side_is_missed(shape, sides) }
+
+  around_side(shape, sides, at)
+}
+
+proof fn after_pass(shape: Shape, sides: [Side], at: Int, before: Walls, after: Walls) {
+  require lists_sides(sides, shape), 0 <= at < sides.size
+
+  spec side = sides[at]
+  spec passed = sides[..at]
+
+  require are_walls(before, passed), has_passed(before, after, shape, side.left, side.right)
+
+  claim are_walls(after, sides[..at + 1])
+
+  prove every x: Int {
+    after.by_x.value_of(x)
+      == wall_between(x, is_line_inside(passed + [side], x - 1), is_line_inside(passed + [side], x))
+  } by {
+    one_more_side(passed, side, x - 1)
+    one_more_side(passed, side, x)
+    if side.left.x <= x <= side.right.x {
+      column_near_side(shape, sides, at, x - 1)
+      column_near_side(shape, sides, at, x)
+    }
+  }
+}
+
+// With no wall in between, the row below a side is the same from one x to the other.
+proof fn no_wall_between(shape: Shape, side: Side, walls: Walls, from: Int, to: Int) {
+  require is_below(walls, shape, side), side.left.x <= from < to <= side.right.x
+  require every x: Int {
+    if from < x < to { walls.by_x.value_of(x) is none }
+  }
+
+  spec y = side.left.y - 1
+  claim every x in from..to { is_inside(shape, x, y) == is_inside(shape, from, y) }
+  claim is_inside(shape, to - 1, y) == is_inside(shape, from, y)
+
+  decreases to - from
+
+  if from + 1 < to {
+    no_wall_between(shape, side, walls, from, to - 1)
+    prove walls.by_x.value_of(to - 1) is none
+  }
+}
+
+proof fn one_more_ledge(shape: Shape, ledges: [Ledge], ledge: Ledge) {
+  require are_ledges_up_to(ledges, ledge.left.point, shape), is_ledge(shape, ledge)
+  claim are_ledges_up_to(ledges + [ledge], ledge.right.point, shape)
+}
+
+proof fn no_side_is_missed(shape: Shape, sides: [Side]) {
+  require lists_sides(sides, shape)
+  claim every square: Square {
+    if is_on_side(shape, square.x, square.y) {
+      any side in sides {
+        side.left.y == square.y and side.left.x <= square.x < side.right.x
+      }
+    }
+  }
+}
+
 proof fn none_is_missed(shape: Shape, sides: [Side], ledges: [Ledge]) {
   require lists_sides(sides, shape), are_ledges(ledges, sides, shape)
   claim lists_ledges(ledges, shape)
+
+  no_side_is_missed(shape, sides)
 }
 
 // Whether a cut could join this side to the one before it.
@@ -145,53 +292,62 @@ proof fn gap_before(shape: Shape, sides: [Side], at: Int, walls: Walls, nearest:
   }
 }
 
-// A joining cut ends at two ledges, and no ledge lies between them.
-proof fn cut_spans_a_gap(shape: Shape, sides: [Side], ledges: [Ledge], cut: Cut) {
-  require are_ledges(ledges, sides, shape), lists_ledges(ledges, shape)
+// A joining cut ends at two sides, and no side lies between them.
+proof fn cut_spans_a_gap(shape: Shape, sides: [Side], cut: Cut) {
+  require lists_sides(sides, shape)
   require is_joining(shape, cut), cut.low.y == cut.high.y
   claim any at in 0..sides.size { spans_gap(cut, sides, at) and is_joined(shape, sides, at) }
 
   spec y = cut.low.y
-  spec first = ledge_at(ledges, cut.low.x - 1, y)
-  spec second = ledge_at(ledges, cut.high.x, y)
+  spec first = side_at(sides, cut.low.x - 1, y)
+  spec second = side_at(sides, cut.high.x, y)
 
   // Each inward corner has a floor or a ceiling just beyond the cut.
-  ledge_is_there(shape, ledges, cut.low.x - 1, y)
-  ledge_is_there(shape, ledges, cut.high.x, y)
-  prove ledges[first].right.point == cut.low and ledges[second].left.point == cut.high
+  side_is_there(shape, sides, cut.low.x - 1, y)
+  side_is_there(shape, sides, cut.high.x, y)
+  prove sides[first].right == cut.low and sides[second].left == cut.high
   prove first < second
   if first + 1 < second {
-    spec between = ledges[first + 1]
-    prove is_before(cut.low, between.left.point) and is_before(between.right.point, cut.high)
-    prove is_inside(shape, between.left.point.x, y) != is_inside(shape, between.left.point.x, y - 1)
+    spec between = sides[first + 1]
+    around_side(shape, sides, first + 1)
+    prove is_before(cut.low, between.left) and is_before(between.right, cut.high)
+    prove is_on_side(shape, between.left.x, y)
   }
 }
 
-// The position of the ledge that the square stands on.
-spec fn ledge_at(ledges: [Ledge], x: Int, y: Int) -> Int {
+// The position of the side that the square stands on.
+spec fn side_at(sides: [Side], x: Int, y: Int) -> Int {
   opaque
-  ledges.find_where(
-    ledge => ledge.left.point.y == y and ledge.left.point.x <= x < ledge.right.point.x
-  ) else -1
+  sides.find_where(side => side.left.y == y and side.left.x <= x < side.right.x) else -1
 }
 
-proof fn ledge_is_there(shape: Shape, ledges: [Ledge], x: Int, y: Int) {
-  require lists_ledges(ledges, shape), is_inside(shape, x, y) != is_inside(shape, x, y - 1)
+proof fn side_is_there(shape: Shape, sides: [Side], x: Int, y: Int) {
+  require lists_sides(sides, shape), is_on_side(shape, x, y)
 
-  spec at = ledge_at(ledges, x, y)
-  claim 0 <= at < ledges.size and is_ledge(shape, ledges[at])
-  claim ledges[at].left.point.y == y and ledges[at].left.point.x <= x < ledges[at].right.point.x
+  spec at = side_at(sides, x, y)
+  claim 0 <= at < sides.size and is_whole(shape, sides[at])
+  claim sides[at].left.y == y and sides[at].left.x <= x < sides[at].right.x
+
+  no_side_is_missed(shape, sides)
+  around_side(shape, sides, at)
 }
 
-proof fn no_cut_is_missed(shape: Shape, sides: [Side], ledges: [Ledge], cuts: [Cut]) {
-  require are_ledges(ledges, sides, shape),
-    lists_ledges(ledges, shape),
-    are_cuts(cuts, sides, sides.size, shape)
+proof fn no_cut_is_missed(shape: Shape, sides: [Side], cuts: [Cut]) {
+  require lists_sides(sides, shape), are_cuts(cuts, sides, sides.size, shape)
   claim lists_horizontal_cuts(cuts, shape)
+
+  prove every at in 1..sides.size {
+    if is_joined(shape, sides, at) {
+      is_inward(shape, sides[at - 1].right) and is_inward(shape, sides[at].left)
+    }
+  } by {
+    around_side(shape, sides, at - 1)
+    around_side(shape, sides, at)
+  }
 
   prove every cut: Cut {
     if is_joining(shape, cut) and cut.low.y == cut.high.y { cuts.has(cut) }
   } by {
-    cut_spans_a_gap(shape, sides, ledges, cut)
+    cut_spans_a_gap(shape, sides, cut)
   }
 }
