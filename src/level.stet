@@ -1,11 +1,11 @@
 // Reads a level, which is a map of tiles. Each line is a row, and each character a tile.
-import ./cover { covers, layers }
+import ./cover { layers }
 import ./geometry { Point, Rectangle, Square }
 import ./outlines { byte_order_mark }
 import ./syntax { has_tile, is_bad_tile, lines_of, row_of }
 
 // Rows keep the lengths that they were written with, so a ragged map takes no more room than its
-// text.
+// text. `lines` are the input's, which only claims use.
 pub type Level { rows: List<List<u8>>, pub readonly lines: ProofOnly<List<List<u8>>> }
   claim @rows.size == @lines.size and every y in 0..@rows.size { @rows[y] == row_of(@lines, y) }
 
@@ -78,10 +78,8 @@ pub fn Level.runs(self, kinds: [u8]) -> List<Rectangle> {
       invariant cover_up_to(runs, @lines, kinds, x, y)
 
       if not kinds.has(tile) { continue }
-      spec earlier = runs
       if edit runs.last() is some(run) and run.low.y == y and run.high.x == x {
         run.high.x = x + 1
-        proof one_more_tile(earlier, runs, Point { x, y })
       } else {
         runs.push(Rectangle { low: Point { x, y }, high: Point { x: x + 1, y: y + 1 } })
       }
@@ -97,18 +95,5 @@ spec fn cover_up_to(runs: [Rectangle], lines: [[u8]], kinds: [u8], x: Int, y: In
     layers(runs, tile) == Int(
       has_tile(lines, kinds, tile.x, tile.y) and (tile.y < y or (tile.y == y and tile.x < x))
     )
-  }
-}
-
-proof fn one_more_tile(before: [Rectangle], after: [Rectangle], added: Point) {
-  spec last = before.size - 1
-
-  require after.size == before.size > 0, after[..last] == before[..last]
-  require every tile: Point {
-    Int(covers(after[last], tile)) == Int(covers(before[last], tile)) + Int(tile == added)
-  }
-
-  claim every tile: Point {
-    layers(after, tile) == layers(before, tile) + Int(tile == added)
   }
 }

@@ -49,7 +49,6 @@ fn begins_with_ceiling(outline: Outline, ledges: [Ledge], shape: ProofOnly<Shape
 
   prove ledge.is_floor != is_inside(shape, lowest.x, lowest.y - 1)
   proof depth_by_edges(shape.outlines, lowest.x, lowest.y - 1)
-  prove ledge.is_floor != (depth(shape.outlines, lowest.x, lowest.y - 1) % 2 == 1)
   not ledge.is_floor
 }
 

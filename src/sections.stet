@@ -57,6 +57,7 @@ pub fn divide_each_kind(level: Level, preferred: Direction) -> List<Section> {
 
   var sections = List<Section>()
   for kind in u8('!')..=u8('~') {
+    // These are `are_sections`, for the kinds before this one.
     invariant every other: u8 {
       (other < kind and has_kind(level.lines, other))
         == any section in sections { section.kind == other }

@@ -146,6 +146,7 @@ fn Walls.pass(
 
   // A wall crosses the side at each pinch. There a floor turns into a ceiling, or the reverse.
   while @next_after(left.point.x) is some(x) and x < side.right.x {
+    // The ledges and the walls are right as far as `left`, where the next ledge begins.
     invariant left.point.y == side.left.y and side.left.x <= left.point.x < side.right.x
     invariant is_floor == is_inside(shape, left.point.x, side.left.y)
     invariant ends_beside(shape, left.point.x - 1, side.left.y, left, is_floor)

@@ -107,11 +107,6 @@ proof fn line_in_row(shape: Shape, sides: [Side], at: Int, x: Int, y: Int) {
   prove below(sides[at..], x, y) == 0
 }
 
-proof fn one_more_side(passed: [Side], side: Side, x: Int) {
-  claim is_line_inside(passed + [side], x)
-    == (is_line_inside(passed, x) != (side.left.x <= x < side.right.x))
-}
-
 // What's above and below a column, from the end of the side before this one to just past this one.
 proof fn column_near_side(shape: Shape, sides: [Side], at: Int, x: Int) {
   require lists_sides(sides, shape), 0 <= at < sides.size
@@ -135,14 +130,10 @@ proof fn around_side(shape: Shape, sides: [Side], at: Int) {
   spec side = sides[at]
   claim every x in side.left.x - 1..=side.right.x {
     is_inside(shape, x, side.left.y - 1) == is_line_inside(sides[..at], x)
-  } by {
-    column_near_side(shape, sides, at, x)
   }
 
   claim is_whole(shape, side)
 
-  column_near_side(shape, sides, at, side.left.x - 1)
-  column_near_side(shape, sides, at, side.right.x)
   prove every x in side.left.x..side.right.x { is_on_side(shape, x, side.left.y) } by {
     column_near_side(shape, sides, at, x)
   }
@@ -192,8 +183,6 @@ proof fn after_pass(shape: Shape, sides: [Side], at: Int, before: Walls, after: 
     after.by_x.value_of(x)
       == wall_between(x, is_line_inside(passed + [side], x - 1), is_line_inside(passed + [side], x))
   } by {
-    one_more_side(passed, side, x - 1)
-    one_more_side(passed, side, x)
     if side.left.x <= x <= side.right.x {
       column_near_side(shape, sides, at, x - 1)
       column_near_side(shape, sides, at, x)
@@ -214,10 +203,7 @@ proof fn no_wall_between(shape: Shape, side: Side, walls: Walls, from: Int, to: 
 
   decreases to - from
 
-  if from + 1 < to {
-    no_wall_between(shape, side, walls, from, to - 1)
-    prove walls.by_x.value_of(to - 1) is none
-  }
+  if from + 1 < to { no_wall_between(shape, side, walls, from, to - 1) }
 }
 
 proof fn one_more_ledge(shape: Shape, ledges: [Ledge], ledge: Ledge) {
@@ -239,8 +225,6 @@ proof fn no_side_is_missed(shape: Shape, sides: [Side]) {
 proof fn none_is_missed(shape: Shape, sides: [Side], ledges: [Ledge]) {
   require lists_sides(sides, shape), are_ledges(ledges, sides, shape)
   claim lists_ledges(ledges, shape)
-
-  no_side_is_missed(shape, sides)
 }
 
 // Whether a cut could join this side to the one before it.
@@ -306,7 +290,6 @@ proof fn cut_spans_a_gap(shape: Shape, sides: [Side], cut: Cut) {
   side_is_there(shape, sides, cut.low.x - 1, y)
   side_is_there(shape, sides, cut.high.x, y)
   prove sides[first].right == cut.low and sides[second].left == cut.high
-  prove first < second
   if first + 1 < second {
     spec between = sides[first + 1]
     around_side(shape, sides, first + 1)
@@ -328,7 +311,6 @@ proof fn side_is_there(shape: Shape, sides: [Side], x: Int, y: Int) {
   claim 0 <= at < sides.size and is_whole(shape, sides[at])
   claim sides[at].left.y == y and sides[at].left.x <= x < sides[at].right.x
 
-  no_side_is_missed(shape, sides)
   around_side(shape, sides, at)
 }
 
