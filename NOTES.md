@@ -35,3 +35,4 @@ None.
 - A map's bad character is refused whatever `--solid` lists, and is reported ahead of `no tiles`.
 - The argument after `--solid` is always its CHARS, even if it begins with a dash, as `-|` does.
 - A tile size is written in digits alone, with no sign or space.
+- If an option is repeated, its last value is used, and the earlier ones aren't checked.

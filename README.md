@@ -4,10 +4,14 @@ Divides a right-angled shape with holes into the fewest possible rectangles, and
 behind that minimum. Build it with `stet build -o rectangles`.
 
     ./rectangles [--prefer horizontal|vertical] [--cuts] [FILE]
+    ./rectangles --tiles [--solid CHARS] [--tile-size W,H] [--prefer …] [--cuts] [FILE]
 
-It reads FILE, or standard input. Each line is one closed outline, as its points in order, going
-either way round. Coordinates are whole numbers, and `#` begins a comment. An outline inside another
-is a hole, and one inside a hole is an island. Outlines may not touch themselves or each other.
+It reads outlines, or a [tile map](#tile-maps), from FILE or standard input.
+
+## Outlines
+Each line is one closed outline, as its points in order, going either way round. `#` begins a comment.
+Coordinates are whole numbers, so for fractions use a smaller unit: 2.5 cm is 25 mm. An outline inside
+another is a hole, and one inside a hole is an island. Outlines may not touch themselves or each other.
 
     $ cat examples/panel.txt
     # A panel with a notch in one corner, and a window.
@@ -39,17 +43,82 @@ made. Each corner that's left gets a *single cut*.
 - `--prefer` says which way to cut wherever that costs no rectangle. The default is horizontal.
 - `--cuts` also lists each joining cut that's made, and the cut that it's matched with, if any.
 
-It exits with 1 if the shape is refused, 2 for a wrong option or a file that can't be read, and 3 if
-the report can't be written. A closed pipe, as with `| head`, ends it quietly with 141. A map of
-scattered holes with 100,000 corners takes under a second. Shapes with a million corners took from 1
-to 20 seconds.
+## Tile maps
+With `--tiles`, each line is a row and each character a tile. `.` and space are empty, and every other
+character from `!` to `~` is a kind of tile. That includes `#`, since maps have no comments. The first
+tile covers 0,0 to 1,1, x grows along the line, and y grows down the file. Each kind is divided
+separately, in ASCII order.
+
+    $ cat examples/room.txt
+    ##D##
+    #...#
+    #####
+    $ ./rectangles --tiles examples/room.txt
+    kind: #
+    rectangle 0,0 2,1
+    rectangle 3,0 5,1
+    rectangle 0,1 1,2
+    rectangle 4,1 5,2
+    rectangle 0,2 5,3
+
+    pieces: 1
+    holes: 0
+    inward corners: 4
+    joining cuts found: 0
+    matched pairs: 0
+    joining cuts made: 0
+    single cuts: 4
+    minimum: 5 = 1 piece + 0 joining cuts + 4 single cuts - 0 holes
+
+    kind: D
+    rectangle 2,0 3,1
+
+    pieces: 1
+    holes: 0
+    inward corners: 0
+    joining cuts found: 0
+    matched pairs: 0
+    joining cuts made: 0
+    single cuts: 0
+    minimum: 1 = 1 piece + 0 joining cuts + 0 single cuts - 0 holes
+
+    total: 6
+
+- `--solid CHARS` treats those characters as one shape and all others as empty, and prints that shape's
+  report alone. They may be any from `!` to `~`. A `.` selects only the dots that are written.
+- `--tile-size W,H` multiplies every printed x by W and y by H. A single number sets both. Each is a
+  whole number from 1 to 1000000.
+
+So the walls and the door can share a rectangle, in pixels:
+
+    $ ./rectangles --tiles --solid '#D' --tile-size 32 examples/room.txt | head -n 4
+    rectangle 0,0 160,32
+    rectangle 0,32 32,64
+    rectangle 128,32 160,64
+    rectangle 0,64 160,96
+
+Tiles may meet at just a corner. For each kind, everything else is a gap. A *piece* is tiles joined by
+their sides. Gaps join by sides or corners, and a *hole* is a group of them that doesn't join the
+outside. An *inward corner* has exactly three of the kind's tiles around it.
+
+Short rows are empty to the right, and a blank line is an empty row. Lines end with LF or CR LF, and a
+byte-order mark at the very start is skipped. Any other character, such as a tab, is refused with its
+line and column. A map with no tiles to cover is refused too.
+
+## Exit codes and speed
+It exits with 1 if the input is refused, 2 for a wrong option or a file that can't be read, and 3 if
+the report can't be written. A closed pipe, as with `| head`, ends it quietly with 141.
+
+Outlines of scattered holes with 100,000 corners take under a second, and shapes with a million corners
+took from 1 to 20 seconds. Tile maps of 1,000 by 1,000, with 1 to 93 kinds, took up to 5 seconds and
+400 MB.
 
 ## How far you can trust it
 The proved claims on `run` in src/main.stet cover a run from the bytes that it reads to the text
 that it prints. If the run ends with 0, it has printed the report of a right answer for that input,
 and nothing else. Some parts of that hold by proof alone, and some because the answer is checked.
 
-**Proved,** for every run that doesn't stop with an internal error (code 101).
+**Proved,** for every run that doesn't stop with an internal error (code 101). Of outlines:
 - The outlines are the ones in the text, point for point, and each is closed.
 - No shape is accepted whose edges touch or cross, other than where one leads into the next.
 - An input is only refused if it has a bad line, no outline, or outlines that touch. No rectangle is
@@ -60,35 +129,50 @@ and nothing else. Some parts of that hold by proof alone, and some because the a
 - The holes are the outlines that lie inside an odd number of others, and the pieces are the rest.
 - The text gives each rectangle, cut and count of the answer, under the right label.
 
-The proofs of those counts lean on two facts that are checked on every run instead: that no two
-horizontal edges overlap, and that each outline's lowest point is a corner.
+Of tile maps:
+- A map is refused just when it has a bad character or no tile to cover, and no report is then printed.
+  The character that's found is the first bad one. Putting it into the message is only tested.
+- Without `--solid`, each kind that's present is reported once, in ASCII order, and the total is the
+  number of all their rectangles.
+- The counts of inward corners and of joining cuts found are those of the tiles, even where they meet
+  at a corner.
+- The text gives each rectangle, cut and count, with every point multiplied by the tile size.
+
+The proofs of those counts lean on facts that are checked on every run instead: that no two horizontal
+edges overlap, that each outline's lowest point is a corner, and that the outlines traced from a map
+go round just its tiles.
 
 **Checked on every run,** before anything is printed. It's proved that an answer which passes the
 checks has these properties. One that didn't would stop the program with code 101.
-- The rectangles cover all of the shape and nothing else, and never overlap.
+- The rectangles cover all of the shape and nothing else, and never overlap. In a map, the shape is
+  the tiles of one kind, or those that `--solid` lists, just as they're written.
 - No fewer rectangles with whole-number corners could do that. The theorem behind this is proved
   too, in src/minimum.stet. So the two preferences never give different numbers of rectangles.
 - The joining cuts that are listed as made never meet, and no larger set could be made.
 - Every joining cut is either made or matched with one that it meets, just once.
 - The number of rectangles is what the counts add up to.
 
-**Only tested.** Most of this is compared with an exhaustive search, on every 4 by 4 map of tiles and
-on random maps of up to 9 by 14. Each map is tried on unit tiles, and stretched to uneven, negative
-and 64-bit coordinates, with none, some or all of the points along its sides.
+**Only tested.** Most of this is compared with an exhaustive search, on every 4 by 4 map of tiles
+and on random maps of up to 9 by 14. Each map is tried on unit tiles, and stretched to uneven,
+negative and 64-bit coordinates, with none, some or all of the points along its sides. Each is also
+given as a tile map, as are those whose tiles meet at a corner.
 - That every run ends, and that no check fails. Nothing is proved about the matching or the cutting,
   or about time and memory.
 - That the rectangles are split along the cuts that are listed as made, and that the preference is
   followed. The count of single cuts is just the inward corners that those cuts leave.
-- That the pieces and holes, counted by their outlines, are the connected regions that you'd see.
+- That the pieces and holes, counted by their outlines, are the connected regions that you'd see. For a
+  tile map, only the pieces less the holes is checked on every run, and neither count is proved.
+- That a tile map gets the very same rectangles and cuts as its outlines would.
 - The order of the lines, how a refusal is reported, the options, and reading the file.
 
 The proofs rely on Stet's standard library, and on these definitions, which are short enough to read:
 
 | What | Where |
 |-|-|
-| An input's lines and points | src/syntax.stet, and `are_drawn` in src/outlines.stet |
+| An input's lines, points and tiles | src/syntax.stet, and `are_drawn` in src/outlines.stet |
 | Edges, cuts and rectangles | src/geometry.stet |
-| Touching, and a reason to refuse | `visits` and `has_fault` in src/shape.stet |
+| Touching, and a reason to refuse | `visits` and `has_fault` in src/shape.stet, and `is_refused` in src/main.stet |
 | The inside, inward corners and joining cuts | src/region.stet |
 | A right answer | `is_right` in src/partition.stet, and the definitions that it names |
+| A right answer for a map | `divides` and `are_sections` in src/sections.stet |
 | The report's text | src/layout.stet |
