@@ -1,7 +1,12 @@
 # Notes
 
 ## Open questions
-None.
+- Is it right that `--window` divides the window's own tiles? Its ticket says that a rectangle which
+  sticks out is trimmed, but trimming the whole map's rectangles can break rules 3, 4, 8 and 9, so
+  those rules were kept. The same tiles are covered either way. Take the map `#.` / `##` / `#.`:
+  - With `--window 0,1,2,1`, trimming leaves two rectangles, and the program prints one.
+  - With `--window 0,0,2,2`, both give two. But trimming leaves a vertical cut, against `--prefer` and
+    rule 9, and the program cuts horizontally.
 
 ## Rules that must always hold
 1. My rectangles cover all of my shape, and nothing outside it or in a hole.
@@ -16,6 +21,9 @@ None.
    preference, even where tiles meet only at a corner.
 9. Where a kind's shape could be given as accepted outlines, the map gives the same rectangles and
    counts as those would.
+10. No printed rectangle reaches outside the window. With a window, my shape in the rules above is
+    the part that's in it.
+11. A window that holds the whole map gives exactly what I get without one.
 
 ## Other rules
 - Separate pieces may share an input, and are counted together.
@@ -35,4 +43,5 @@ None.
 - A map's bad character is refused whatever `--solid` lists, and is reported ahead of `no tiles`.
 - The argument after `--solid` is always its CHARS, even if it begins with a dash, as `-|` does.
 - A tile size is written in digits alone, with no sign or space.
+- A window with nothing to cover gets the same message as an empty map, which rule 11 needs.
 - If an option is repeated, its last value is used, and the earlier ones aren't checked.
