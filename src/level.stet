@@ -3,10 +3,16 @@ import ./cover { layers }
 import ./geometry { Point, Rectangle, Square }
 import ./outlines { byte_order_mark }
 import ./syntax { has_tile, is_bad_tile, lines_of, row_of }
+import ./windows { Window, is_in_view }
 
 // Rows keep the lengths that they were written with, so a ragged map takes no more room than its
-// text. `lines` are the input's, which only claims use.
-pub type Level { rows: List<List<u8>>, pub readonly lines: ProofOnly<List<List<u8>>> }
+// text. Any tiles outside the window count as empty. `lines` are the input's, which only claims
+// use.
+pub type Level {
+  rows: List<List<u8>>,
+  pub readonly window: Window?,
+  pub readonly lines: ProofOnly<List<List<u8>>>,
+}
   claim @rows.size == @lines.size and every y in 0..@rows.size { @rows[y] == row_of(@lines, y) }
 
 // Both numbers are counted from 1.
@@ -28,9 +34,13 @@ spec fn is_first_bad_tile(lines: [[u8]], x: Int, y: Int) -> Bool {
   }
 }
 
-pub fn Level.read(input: [u8]) -> Level {
+// A bad character is refused even if it's outside the window.
+pub fn Level.read(input: [u8], window: Window? = none) -> Level {
   spec lines = lines_of(input)
-  claim if succeeds { result.lines == lines and not has_bad_tile(lines) }
+  claim if succeeds {
+    result.lines == lines and result.window == window and not has_bad_tile(lines)
+  }
+
   claim if fails { has_bad_tile(lines) }
   claim if fails BadTile(bad) { is_first_bad_tile(lines, bad.column - 1, bad.line - 1) }
 
@@ -42,7 +52,7 @@ pub fn Level.read(input: [u8]) -> Level {
     }
   }
 
-  Level { rows, lines: proof_only(lines) }
+  Level { rows, window, lines: proof_only(lines) }
 }
 
 fn split_rows(input: [u8]) -> List<List<u8>> {
@@ -59,25 +69,40 @@ fn split_rows(input: [u8]) -> List<List<u8>> {
   rows
 }
 
+// Returns where the part of row y that's in view starts and ends. It may be empty.
+fn Level.columns_in_view(self, y: Int) -> (Int, Int) {
+  claim 0 <= result.0 <= result.1
+  claim every x: Int {
+    (result.0 <= x < result.1) == (0 <= x < row_of(@lines, y).size and is_in_view(@window, x, y))
+  }
+
+  row = @rows.get(y) else return (0, 0)
+  window = @window else return (0, row.size)
+  if y < window.y or y >= window.y + window.height { return (0, 0) }
+  (min(window.x, row.size), min(window.x + window.width, row.size))
+}
+
 // Whether there's a tile of one of these kinds at x,y, which may be off the map.
 pub fn Level.has(self, kinds: [u8], x: Int, y: Int) -> Bool {
-  @rows.get(y) is some(row) and row.get(x) is some(tile) and kinds.has(tile)
+  (start, end) = @columns_in_view(y)
+  start <= x < end and kinds.has(@rows[y][x])
 }
 
 // Returns each unbroken run of these kinds along a row, in order of y and then x.
 pub fn Level.runs(self, kinds: [u8]) -> List<Rectangle> {
   claim every tile: Point {
-    layers(result, tile) == Int(has_tile(@lines, kinds, tile.x, tile.y))
+    layers(result, tile) == Int(has_tile(@lines, @window, kinds, tile.x, tile.y))
   }
 
   var runs = List<Rectangle>()
   for y, row in @rows {
-    invariant cover_up_to(runs, @lines, kinds, 0, y)
+    invariant cover_up_to(runs, @lines, @window, kinds, 0, y)
 
-    for x, tile in row {
-      invariant cover_up_to(runs, @lines, kinds, x, y)
+    (start, end) = @columns_in_view(y)
+    for x in start..end {
+      invariant cover_up_to(runs, @lines, @window, kinds, x, y)
 
-      if not kinds.has(tile) { continue }
+      if not kinds.has(row[x]) { continue }
       if edit runs.last() is some(run) and run.low.y == y and run.high.x == x {
         run.high.x = x + 1
       } else {
@@ -90,10 +115,18 @@ pub fn Level.runs(self, kinds: [u8]) -> List<Rectangle> {
 }
 
 // The runs cover just the tiles of these kinds that come before x,y.
-spec fn cover_up_to(runs: [Rectangle], lines: [[u8]], kinds: [u8], x: Int, y: Int) -> Bool {
+spec fn cover_up_to(
+  runs: [Rectangle],
+  lines: [[u8]],
+  window: Window?,
+  kinds: [u8],
+  x: Int,
+  y: Int,
+) -> Bool {
   (every run in runs { run.high.y == run.low.y + 1 }) and every tile: Point {
     layers(runs, tile) == Int(
-      has_tile(lines, kinds, tile.x, tile.y) and (tile.y < y or (tile.y == y and tile.x < x))
+      has_tile(lines, window, kinds, tile.x, tile.y)
+        and (tile.y < y or (tile.y == y and tile.x < x))
     )
   }
 }

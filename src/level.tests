@@ -37,3 +37,14 @@ test "there's nothing past a short row or off the map, not even a dot" {
   (x, y) = each((0, 0), (1, 1), (-1, 0), (0, -1), (0, 2))
   expect not level.has(".", x, y)
 }
+
+test "there's nothing outside the window, and tiles keep their places" {
+  level = Level.read("####\n####\n####\n####", Window { x: 1, y: 2, width: 2, height: 1 })
+  (x, y) = (each(-1..5), each(-1..5))
+  expect level.has("#", x, y) == ((x, y) == (1, 2) or (x, y) == (2, 2))
+}
+
+test "runs stop at the window's edge, which may be past a row's end or the map's" {
+  level = Level.read("#####\n#\n###\n##.###", Window { x: 2, y: 1, width: 3, height: 9 })
+  expect level.runs("#").map(run => "{run.low} {run.high}") == ["2,2 3,3", "3,3 5,4"]
+}

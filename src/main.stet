@@ -85,10 +85,10 @@ spec fn answers_map(output: [u8], input: [u8], options: Options) -> Bool {
   lines = lines_of(input)
   not is_refused(input, options) and match options.solid {
     some(solid) => any solved: Partition {
-      divides(solved, lines, solid.text()) and output == report_text(solved, options.style())
+      divides(solved, lines, none, solid.text()) and output == report_text(solved, options.style())
     }
     none => any sections: List<Section> {
-      are_sections(sections, lines) and output == sections_text(sections, options.style())
+      are_sections(sections, lines, none) and output == sections_text(sections, options.style())
     }
   }
 }
@@ -98,8 +98,8 @@ spec fn is_refused(input: [u8], options: Options) -> Bool {
   lines = lines_of(input)
   if not options.tiles { return has_fault(lines) }
   has_bad_tile(lines) or match options.solid {
-    some(solid) => not has_any_tile(lines, solid.text())
-    none => every kind: u8 { not has_kind(lines, kind) }
+    some(solid) => not has_any_tile(lines, none, solid.text())
+    none => every kind: u8 { not has_kind(lines, none, kind) }
   }
 }
 

@@ -7,6 +7,7 @@ import ./partition { Partition, is_right }
 import ./shape { Shape }
 import ./syntax { has_any_tile, has_kind, has_tile }
 import ./tracing { is_traced, trace_shape }
+import ./windows { Window }
 
 pub data Section { kind: Ascii, partition: Partition }
 
@@ -18,54 +19,56 @@ pub NoTiles is Shown {
 
 // The partition is right for the shape that these kinds make together. Each of their tiles is in
 // one rectangle, and every other tile is in none.
-pub spec fn divides(partition: Partition, lines: [[u8]], kinds: [u8]) -> Bool {
+pub spec fn divides(partition: Partition, lines: [[u8]], window: Window?, kinds: [u8]) -> Bool {
   (any shape: Shape {
-    is_traced(shape, lines, kinds) and is_right(partition, shape)
+    is_traced(shape, lines, window, kinds) and is_right(partition, shape)
   })
     and every tile: Point {
-      layers(partition.rectangles, tile) == Int(has_tile(lines, kinds, tile.x, tile.y))
+      layers(partition.rectangles, tile) == Int(has_tile(lines, window, kinds, tile.x, tile.y))
     }
 }
 
 // There's a section for each kind that's present, in ASCII order, and it divides just that kind.
-pub spec fn are_sections(sections: [Section], lines: [[u8]]) -> Bool {
+pub spec fn are_sections(sections: [Section], lines: [[u8]], window: Window?) -> Bool {
   (every kind: u8 {
-    has_kind(lines, kind) == any section in sections { section.kind == kind }
+    has_kind(lines, window, kind) == any section in sections { section.kind == kind }
   })
     and (every i in 1..sections.size { sections[i - 1].kind < sections[i].kind })
-    and every section in sections { divides(section.partition, lines, [section.kind]) }
+    and every section in sections { divides(section.partition, lines, window, [section.kind]) }
 }
 
 // Treats the kinds as one shape. Returns none if the level has none of them.
 fn divide(level: Level, kinds: [u8], preferred: Direction) -> Partition? {
-  claim (result is not none) == has_any_tile(level.lines, kinds)
-  claim if result is some(partition) { divides(partition, level.lines, kinds) }
+  claim (result is not none) == has_any_tile(level.lines, level.window, kinds)
+  claim if result is some(partition) { divides(partition, level.lines, level.window, kinds) }
 
   Partition.of(try trace_shape(level, kinds), preferred)
 }
 
 pub fn divide_merged(level: Level, kinds: [u8], preferred: Direction) -> Partition {
-  claim succeeds == has_any_tile(level.lines, kinds)
-  claim if succeeds { divides(result, level.lines, kinds) }
+  claim succeeds == has_any_tile(level.lines, level.window, kinds)
+  claim if succeeds { divides(result, level.lines, level.window, kinds) }
 
   divide(level, kinds, preferred) else fail NoTiles {}
 }
 
 pub fn divide_each_kind(level: Level, preferred: Direction) -> List<Section> {
-  claim succeeds == any kind: u8 { has_kind(level.lines, kind) }
-  claim if succeeds { are_sections(result, level.lines) }
+  claim succeeds == any kind: u8 { has_kind(level.lines, level.window, kind) }
+  claim if succeeds { are_sections(result, level.lines, level.window) }
 
   var sections = List<Section>()
   for kind in u8('!')..=u8('~') {
     // These are `are_sections`, for the kinds before this one.
     invariant every other: u8 {
-      (other < kind and has_kind(level.lines, other))
+      (other < kind and has_kind(level.lines, level.window, other))
         == any section in sections { section.kind == other }
     }
 
     invariant every section in sections { section.kind < kind }
     invariant every i in 1..sections.size { sections[i - 1].kind < sections[i].kind }
-    invariant every section in sections { divides(section.partition, level.lines, [section.kind]) }
+    invariant every section in sections {
+      divides(section.partition, level.lines, level.window, [section.kind])
+    }
 
     if kind != '.' and divide(level, [kind], preferred) is some(partition) {
       sections.push(Section { kind, partition })
@@ -73,6 +76,6 @@ pub fn divide_each_kind(level: Level, preferred: Direction) -> List<Section> {
   }
 
   if sections.is_empty() { fail NoTiles {} }
-  prove has_kind(level.lines, sections[0].kind)
+  prove has_kind(level.lines, level.window, sections[0].kind)
   sections
 }

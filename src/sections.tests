@@ -45,3 +45,26 @@ test "merged kinds are divided as if they were one" (seed: u32, preferred: Direc
       == divided_alone(rows, kinds, preferred)
   }
 }
+
+fn blanked_outside(rows: [List<u8>], window: Window) -> List<u8> {
+  var blank = rows.map(row => List.filled(row.size, u8(' ')))
+  for y in window.y..window.y + window.height {
+    for x in window.x..window.x + window.width {
+      if rows.get(y) is some(row) and row.get(x) is some(tile) { blank[y][x] = tile }
+    }
+  }
+
+  blank.join("\n")
+}
+
+test "a window is divided as if the rest were empty" (seed: u32, preferred: Direction) {
+  var rng = random.new(seed)
+  rows = random_rows(edit rng)
+  (width, height) = (1 + rng.below(9), 1 + rng.below(9))
+  window = Window { x: rng.below(6), y: rng.below(9), width, height }
+  (windowed, blanked) =
+    (Level.read(rows.join("\n"), window), Level.read(blanked_outside(rows, window)))
+  for kinds in ["#", "~", "D#", "#~."] {
+    expect divide(windowed, kinds, preferred) == divide(blanked, kinds, preferred)
+  }
+}

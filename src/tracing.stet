@@ -9,18 +9,19 @@ import ./outlines { Outline }
 import ./region { is_inside }
 import ./shape { Shape }
 import ./syntax { has_any_tile, has_tile }
+import ./windows { Window }
 
 // The shape is just the tiles of these kinds.
-pub spec fn is_traced(shape: Shape, lines: [[u8]], kinds: [u8]) -> Bool {
+pub spec fn is_traced(shape: Shape, lines: [[u8]], window: Window?, kinds: [u8]) -> Bool {
   every tile: Point {
-    is_inside(shape, tile.x, tile.y) == has_tile(lines, kinds, tile.x, tile.y)
+    is_inside(shape, tile.x, tile.y) == has_tile(lines, window, kinds, tile.x, tile.y)
   }
 }
 
 // Returns none if the level has no tile of these kinds.
 pub fn trace_shape(level: Level, kinds: [u8]) -> Shape? {
-  claim (result is not none) == has_any_tile(level.lines, kinds)
-  claim if result is some(shape) { is_traced(shape, level.lines, kinds) }
+  claim (result is not none) == has_any_tile(level.lines, level.window, kinds)
+  claim if result is some(shape) { is_traced(shape, level.lines, level.window, kinds) }
 
   runs = level.runs(kinds)
   if runs.is_empty() { return none }
