@@ -12,6 +12,7 @@ import ./sections { Section, are_sections, divide_each_kind, divide_merged, divi
 import ./shape { Shape, has_fault, never_touch }
 import ./styles { Style, TileSize }
 import ./syntax { has_any_tile, has_kind, lines_of }
+import ./windows { Window }
 
 // Divides a right-angled shape into the fewest rectangles. Each line of FILE, or of standard input,
 // is an outline such as "0,0 4,0 4,3 0,3". An outline inside another is a hole.
@@ -24,6 +25,9 @@ import ./syntax { has_any_tile, has_kind, lines_of }
 //     ~.#...#
 //     ..#####
 //
+// With --tiles --window 3,0,3,2, just the 3 by 2 tiles from 3,0 are covered: the door, and a wall
+// on each side of it. Points keep their place in the map, so the door is still "4,0 5,1".
+//
 data Options {
   file: cli.FileOrDash?,
   prefer: Direction = :horizontal,  // which way to cut, where that costs no rectangle
@@ -31,9 +35,11 @@ data Options {
   tiles: Bool,  // read a map, and divide each kind of tile separately
   solid: cli.AnyText?,  // with --tiles, cover just these characters, as one shape
   tile_size: TileSize?,  // with --tiles, multiply every x by W and y by H; one number sets both
+  window: Window?,  // with --tiles, cover just the W by H tiles whose first is at X,Y
 }
   where tiles or solid is none, "--solid needs --tiles",
     tiles or tile_size is none, "--tile-size needs --tiles",
+    tiles or window is none, "--window needs --tiles",
     solid is not some(chars) or are_tiles(chars.text()),
     "--solid takes one or more characters from ! to ~"
 
@@ -42,7 +48,11 @@ fn are_tiles(text: Str) -> Bool {
 }
 
 Options is cli.Cli {
-  file as "FILE", prefer as "--prefer", solid as "--solid CHARS", tile_size as "--tile-size W,H"
+  file as "FILE",
+  prefer as "--prefer",
+  solid as "--solid CHARS",
+  tile_size as "--tile-size W,H",
+  window as "--window X,Y,W,H"
 }
 
 fn Options.style(self) -> Style {
@@ -85,21 +95,23 @@ spec fn answers_map(output: [u8], input: [u8], options: Options) -> Bool {
   lines = lines_of(input)
   not is_refused(input, options) and match options.solid {
     some(solid) => any solved: Partition {
-      divides(solved, lines, none, solid.text()) and output == report_text(solved, options.style())
+      divides(solved, lines, options.window, solid.text())
+        and output == report_text(solved, options.style())
     }
     none => any sections: List<Section> {
-      are_sections(sections, lines, none) and output == sections_text(sections, options.style())
+      are_sections(sections, lines, options.window)
+        and output == sections_text(sections, options.style())
     }
   }
 }
 
-// A map is refused if it has a bad character, or nothing to cover.
+// A map is refused if it has a bad character anywhere, or nothing in view to cover.
 spec fn is_refused(input: [u8], options: Options) -> Bool {
   lines = lines_of(input)
   if not options.tiles { return has_fault(lines) }
   has_bad_tile(lines) or match options.solid {
-    some(solid) => not has_any_tile(lines, none, solid.text())
-    none => every kind: u8 { not has_kind(lines, none, kind) }
+    some(solid) => not has_any_tile(lines, options.window, solid.text())
+    none => every kind: u8 { not has_kind(lines, options.window, kind) }
   }
 }
 
@@ -111,7 +123,7 @@ fn answer(input: [u8], options: Options) -> Text {
     return report.render(Partition.of(Shape.read(input), options.prefer), options.style())
   }
 
-  map = Level.read(input)
+  map = Level.read(input, options.window)
   match options.solid {
     some(solid) => report.render(divide_merged(map, solid.text(), options.prefer), options.style())
     none => report.render_sections(divide_each_kind(map, options.prefer), options.style())

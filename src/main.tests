@@ -100,7 +100,7 @@ test "damaged input is answered or refused, with no panic or hang" (
   var input = copy "# frame\n-1,0 3,0 5,0 5,5 -1,5 -1,0\r\n1,1 2,1 2,2 1,2\n".bytes
   index = Int(position) % input.size
   if new_byte is some(byte) { input[index] = byte } else { input.truncate(index) }
-  options = Options { file: none, cuts: true, tiles, solid: none, tile_size: none }
+  options = Options { file: none, cuts: true, tiles, solid: none, tile_size: none, window: none }
   _ = tasks.isolated(
     limits: tasks.Limits { cpu: :total(1s), memory: 1 << 28 },
     () => (answer(input, options) catch e { "{e}" }).size,
@@ -311,4 +311,200 @@ test "--tile-size with a bad value exits with 2" with scenarios {
 test "--tile-size without --tiles exits with 2, even if it's 1" with scenarios {
   size = each(1, 16)
   with_tool(() => expect_wrong_option("--tile-size {size}", "--tile-size"))
+}
+
+test "--window trims rectangles at its edge, and counts what's left" with scenarios {
+  input = "######\n#....#\n#....#\n######\n"
+  stdout = """
+    kind: #
+    rectangle 3,0 6,1
+    rectangle 5,1 6,3
+    rectangle 3,3 6,4
+
+    pieces: 1
+    holes: 0
+    inward corners: 2
+    joining cuts found: 0
+    matched pairs: 0
+    joining cuts made: 0
+    single cuts: 2
+    minimum: 3 = 1 piece + 0 joining cuts + 2 single cuts - 0 holes
+
+    total: 3
+
+    """
+
+  with_tool(() => {
+    expect run_command("--tiles --window 3,0,3,4", input: input) == CommandResult { stdout }
+  })
+}
+
+test "--window is in tiles whatever their size, and lists only its own kinds" with scenarios {
+  input = "####~~~~\n####~~~~\n##DD~~~~\n######XX\n"
+  stdout = """
+    kind: #
+    rectangle 48,8 64,16
+
+    pieces: 1
+    holes: 0
+    inward corners: 0
+    joining cuts found: 0
+    matched pairs: 0
+    joining cuts made: 0
+    single cuts: 0
+    minimum: 1 = 1 piece + 0 joining cuts + 0 single cuts - 0 holes
+
+    kind: D
+    rectangle 48,16 64,24
+
+    pieces: 1
+    holes: 0
+    inward corners: 0
+    joining cuts found: 0
+    matched pairs: 0
+    joining cuts made: 0
+    single cuts: 0
+    minimum: 1 = 1 piece + 0 joining cuts + 0 single cuts - 0 holes
+
+    kind: ~
+    rectangle 64,8 80,24
+
+    pieces: 1
+    holes: 0
+    inward corners: 0
+    joining cuts found: 0
+    matched pairs: 0
+    joining cuts made: 0
+    single cuts: 0
+    minimum: 1 = 1 piece + 0 joining cuts + 0 single cuts - 0 holes
+
+    total: 3
+
+    """
+
+  with_tool(() => {
+    expect run_command("--tiles --window 3,1,2,2 --tile-size 16,8", input: input)
+      == CommandResult { stdout }
+  })
+}
+
+test "--window may reach past the map, and works with --solid and --prefer" with scenarios {
+  input = "###D##\n#..~.#\n######\n"
+  stdout = """
+    rectangle 2,0 5,1
+    rectangle 5,0 6,3
+    rectangle 2,2 5,3
+
+    pieces: 1
+    holes: 0
+    inward corners: 2
+    joining cuts found: 0
+    matched pairs: 0
+    joining cuts made: 0
+    single cuts: 2
+    minimum: 3 = 1 piece + 0 joining cuts + 2 single cuts - 0 holes
+
+    """
+
+  with_tool(() => {
+    expect run_command("--tiles --window 2,0,100,100 --solid #D --prefer vertical", input: input)
+      == CommandResult { stdout }
+  })
+}
+
+test "--window lists only its own cuts" with scenarios {
+  input = "..#....#..\n##########\n"
+  stdout = """
+    kind: #
+    rectangle 2,0 3,1
+    rectangle 0,1 5,2
+
+    cut 2,1 3,1
+
+    pieces: 1
+    holes: 0
+    inward corners: 2
+    joining cuts found: 1
+    matched pairs: 0
+    joining cuts made: 1
+    single cuts: 0
+    minimum: 2 = 1 piece + 1 joining cut + 0 single cuts - 0 holes
+
+    total: 2
+
+    """
+
+  with_tool(() => {
+    expect run_command("--tiles --window 0,0,5,2 --cuts", input: input) == CommandResult { stdout }
+  })
+}
+
+// The whole map is cut vertically, so trimming its rectangles would leave two in the middle row,
+// and would leave that cut in the top two rows.
+test "a window gets its own minimum, and its own preferred cuts" with scenarios {
+  input = "#.\n##\n#.\n"
+  with_tool(() => {
+    expect run_command("--tiles --solid # --window 0,1,2,1", input: input).stdout
+      .starts_with("rectangle 0,1 2,2\n\n")
+    expect run_command("--tiles --solid # --window 0,0,2,2", input: input).stdout
+      .starts_with("rectangle 0,0 1,1\nrectangle 0,1 2,2\n\n")
+  })
+}
+
+test "a window with nothing to cover is refused" with scenarios {
+  window = each("2,0,2,2", "5,0,1,1", "0,2,1,1", "1000000,1000000,1000000,1000000")
+  solid = each("", "--solid #")
+  with_tool(() => {
+    expect run_command("--tiles --window {window} {solid}", input: "##..#\n##..#\n")
+      == refusal("the map has no tiles to cover")
+  })
+}
+
+test "a bad character outside the window is refused" with scenarios {
+  window = each("0,0,2,1", "0,1,3,1", "9,9,1,1")
+  with_tool(() => {
+    expect run_command("--tiles --window {window}", input: "####\n###\t\n")
+      == refusal("line 2, column 4: expected a space or a character from ! to ~")
+  })
+}
+
+test "a window that holds the whole map changes nothing, not even a refusal" with scenarios {
+  input = each("~#.\n###\nD##\n", "\u{feff}\r\n #.\r\n..#", "", ". .", "#\t")
+  options = each("--cuts", "--solid #. --tile-size 16,8 --prefer vertical")
+  window = each("0,0,3,3", "0,0,1000000,1000000")
+  with_tool(() => {
+    expect run_command("--tiles {options} --window {window}", input: input)
+      == run_command("--tiles {options}", input: input)
+  })
+}
+
+test "--window with a wrong number in any place exits with 2" with scenarios {
+  var numbers: List<Text> = ["0", "0", "2", "2"]
+  numbers[each(0..4)] =
+    each("", "-1", "-0", "+1", "1.5", " 1", "1_0", "1000001", "18446744073709551617")
+  with_tool(() => expect_wrong_option("--tiles --window '{numbers.join(",")}'", "--window"))
+}
+
+test "--window with no area, or without four numbers, exits with 2" with scenarios {
+  window = each("0,0,0,2", "0,0,2,0", "", "2", "2,2", "0,0,2", "0,0,2,2,", "0,0,2,2,2")
+  with_tool(() => expect_wrong_option("--tiles --window={window}", "--window"))
+}
+
+test "--window without --tiles exits with 2" with scenarios {
+  with_tool(() => {
+    expect run_command("--window 0,0,2,2", input: "0,0 4,0 4,3 0,3\n").exit_code == 2
+    expect_wrong_option("--window 0,0,2,2", "--window needs --tiles")
+  })
+}
+
+test "--help shows a window, and its example is true" with scenarios {
+  example = "--tiles --window 3,0,3,2"
+  with_tool(() => {
+    help = run_command("--help").stdout
+    expect help.contains("--window X,Y,W,H") and help.contains(example)
+    expect run_command(example, input: "~~##D##\n~.#...#\n..#####\n").stdout
+        .lines()
+        .filter(line => line.starts_with("kind") or line.starts_with("rectangle"))
+      == ["kind: #", "rectangle 3,0 4,1", "rectangle 5,0 6,1", "kind: D", "rectangle 4,0 5,1"]
+  })
 }

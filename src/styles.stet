@@ -20,4 +20,4 @@ pub TileSize is FromText {
   }
 }
 
-fn read_length(text: Str) -> Length? { Length.of(try text.parse_digits(10)) }
+pub fn read_length(text: Str) -> Length? { Length.of(try text.parse_digits(10)) }

@@ -1,10 +1,30 @@
 // A window picks out part of a tile map.
-import ./styles { Length }
+import ./styles { Length, read_length }
 
 // The first tile is at x,y. All four numbers are in tiles, whatever size those are printed at.
 pub data Window { x: Offset, y: Offset, width: Length, height: Length }
 
 pub type Offset = Int where 0 <= it <= 1_000_000
+
+pub Window is Shown {
+  fn text(self) -> Text { "{@x},{@y},{@width},{@height}" }
+}
+
+pub Window is FromText {
+  misfit = "has to be X,Y,W,H: whole numbers up to 1000000, with W and H at least 1"
+
+  fn read(text: Str) -> Window? {
+    [x, y, width, height] = text.split(',').list() else return none
+    Window {
+      x: try read_offset(x),
+      y: try read_offset(y),
+      width: try read_length(width),
+      height: try read_length(height),
+    }
+  }
+}
+
+fn read_offset(text: Str) -> Offset? { Offset.of(try text.parse_digits(10)) }
 
 // With no window, the whole map is in view.
 pub spec fn is_in_view(window: Window?, x: Int, y: Int) -> Bool {
