@@ -33,6 +33,18 @@ expect_area vertical 1000000
 [ "$(grep : out)" = "$(grep : vertical)" ] || { echo "cave: the counts differ"; exit 1; }
 expect_line "total: $(grep -c '^rectangle' out)"
 
+# A window on the whole cave changes nothing, and four chunks that overhang it share out its tiles.
+"$PROGRAM" --tiles --cuts --window 0,0,1000,1000 cave | cmp - out
+for x in 0 600; do
+  for y in 0 700; do
+    "$PROGRAM" --tiles --window "$x,$y,600,700" cave > chunk
+    expect_area chunk $(((x ? 400 : 600) * (y ? 300 : 700)))
+    awk -F '[ ,]' -v x="$x" -v y="$y" '
+      /^rectangle/ && ($2 < x || $3 < y || $4 > x + 600 || $5 > y + 700) { print "outside:", $0; exit 1 }
+    ' chunk
+  done
+done
+
 # A checkerboard has the most corners that a level can, and tiles meet at them all.
 draw '65 + (x + y) % 2' > board
 "$PROGRAM" --tiles board > out
@@ -49,3 +61,11 @@ awk 'BEGIN {
 }' | "$PROGRAM" --tiles > out
 expect_line 'rectangle 0,0 1000000,1'
 expect_line 'rectangle 0,1000000 1,1000001'
+
+# The farthest and largest window, with the largest tiles.
+awk 'BEGIN {
+  for (i = 0; i < 1000000; i++) print ""
+  for (i = 0; i < 2000001; i++) printf "#"
+}' | "$PROGRAM" --tiles --window 1000000,1000000,1000000,1000000 --tile-size 1000000 > out
+expect_line 'rectangle 1000000000000,1000000000000 2000000000000,1000001000000'
+expect_line 'total: 1'
