@@ -1,13 +1,13 @@
 // Divides a level's tiles into the fewest rectangles. Unless kinds are merged, each has its own
 // section of the report.
 import ./cover { layers }
-import ./geometry { Direction, Point }
+import ./geometry { Direction, Point, Rectangle }
 import ./level { Level }
 import ./partition { Partition, is_right }
 import ./shape { Shape }
 import ./syntax { has_any_tile, has_kind, has_tile }
 import ./tracing { is_traced, trace_shape }
-import ./windows { Window }
+import ./windows { Window, is_in_view, stay_within }
 
 pub data Section { kind: Ascii, partition: Partition }
 
@@ -17,12 +17,13 @@ pub NoTiles is Shown {
   fn text(self) -> Text { "the map has no tiles to cover" }
 }
 
-// The partition is right for the shape that these kinds make together. Each of their tiles is in
-// one rectangle, and every other tile is in none.
+// The partition is right for the shape that these kinds make together. Each of their tiles that's
+// in view is in one rectangle, and every other tile is in none.
 pub spec fn divides(partition: Partition, lines: [[u8]], window: Window?, kinds: [u8]) -> Bool {
   (any shape: Shape {
     is_traced(shape, lines, window, kinds) and is_right(partition, shape)
   })
+    and stay_within(partition.rectangles, window)
     and every tile: Point {
       layers(partition.rectangles, tile) == Int(has_tile(lines, window, kinds, tile.x, tile.y))
     }
@@ -42,7 +43,24 @@ fn divide(level: Level, kinds: [u8], preferred: Direction) -> Partition? {
   claim (result is not none) == has_any_tile(level.lines, level.window, kinds)
   claim if result is some(partition) { divides(partition, level.lines, level.window, kinds) }
 
-  Partition.of(try trace_shape(level, kinds), preferred)
+  partition = Partition.of(try trace_shape(level, kinds), preferred)
+  proof cover_stays_within(partition.rectangles, level.window)
+  partition
+}
+
+// Rectangles that cover only tiles in view can't reach past the window.
+proof fn cover_stays_within(rectangles: [Rectangle], window: Window?) {
+  require every tile: Point {
+    layers(rectangles, tile) == 0 or is_in_view(window, tile.x, tile.y)
+  }
+
+  claim stay_within(rectangles, window)
+
+  prove every rectangle in rectangles {
+    is_in_view(window, rectangle.high.x - 1, rectangle.high.y - 1)
+  } by {
+    prove layers(rectangles, Point { x: rectangle.high.x - 1, y: rectangle.high.y - 1 }) > 0
+  }
 }
 
 pub fn divide_merged(level: Level, kinds: [u8], preferred: Direction) -> Partition {

@@ -1,4 +1,5 @@
 // A window picks out part of a tile map.
+import ./geometry { Rectangle }
 import ./styles { Length, read_length }
 
 // The first tile is at x,y. All four numbers are in tiles, whatever size those are printed at.
@@ -30,4 +31,14 @@ fn read_offset(text: Str) -> Offset? { Offset.of(try text.parse_digits(10)) }
 pub spec fn is_in_view(window: Window?, x: Int, y: Int) -> Bool {
   window is not some(view)
     or (view.x <= x < view.x + view.width and view.y <= y < view.y + view.height)
+}
+
+// None of the rectangles reaches past an edge of the window.
+pub spec fn stay_within(rectangles: [Rectangle], window: Window?) -> Bool {
+  window is not some(view) or every rectangle in rectangles {
+    view.x <= rectangle.low.x
+      and rectangle.high.x <= view.x + view.width
+      and view.y <= rectangle.low.y
+      and rectangle.high.y <= view.y + view.height
+  }
 }
