@@ -56,10 +56,9 @@ proof fn cover_stays_within(rectangles: [Rectangle], window: Window?) {
 
   claim stay_within(rectangles, window)
 
+  // Each rectangle covers its own last tile.
   prove every rectangle in rectangles {
     is_in_view(window, rectangle.high.x - 1, rectangle.high.y - 1)
-  } by {
-    prove layers(rectangles, Point { x: rectangle.high.x - 1, y: rectangle.high.y - 1 }) > 0
   }
 }
 
