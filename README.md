@@ -4,7 +4,7 @@ Divides a right-angled shape with holes into the fewest possible rectangles, and
 behind that minimum. Build it with `stet build -o rectangles`.
 
     ./rectangles [--prefer horizontal|vertical] [--cuts] [FILE]
-    ./rectangles --tiles [--solid CHARS] [--tile-size W,H] [--prefer …] [--cuts] [FILE]
+    ./rectangles --tiles [--solid CHARS] [--tile-size W,H] [--window X,Y,W,H] [--prefer …] [--cuts] [FILE]
 
 It reads outlines, or a [tile map](#tile-maps), from FILE or standard input.
 
@@ -105,13 +105,39 @@ Short rows are empty to the right, and a blank line is an empty row. Lines end w
 byte-order mark at the very start is skipped. Any other character, such as a tab, is refused with its
 line and column. A map with no tiles to cover is refused too.
 
+### One window of a map
+`--window X,Y,W,H` covers just the W by H tiles whose first is at X,Y. The four numbers are in tiles,
+even with `--tile-size`. X and Y are whole numbers from 0 to 1000000, and W and H from 1 to 1000000.
+No rectangle reaches outside the window, and points keep their place in the level. This is the room's
+top right corner:
+
+    $ ./rectangles --tiles --solid '#D' --window 2,0,3,2 examples/room.txt
+    rectangle 2,0 5,1
+    rectangle 4,1 5,2
+
+    pieces: 1
+    holes: 0
+    inward corners: 1
+    joining cuts found: 0
+    matched pairs: 0
+    joining cuts made: 0
+    single cuts: 1
+    minimum: 2 = 1 piece + 0 joining cuts + 1 single cut - 0 holes
+
+The window is divided as if the rest of the map were empty, so its counts, cuts and total are its own,
+and a kind with no tile in it isn't listed. It gets the fewest rectangles for its own tiles. Trimming the
+whole map's rectangles would cover the same tiles, but may take more, or cut them another way.
+
+A window may reach past the map's edge. One with no tiles to cover is refused, and so is a bad character
+anywhere in the map.
+
 ## Exit codes and speed
 It exits with 1 if the input is refused, 2 for a wrong option or a file that can't be read, and 3 if
 the report can't be written. A closed pipe, as with `| head`, ends it quietly with 141.
 
 Outlines of scattered holes with 100,000 corners take under a second, and shapes with a million corners
 took from 1 to 20 seconds. Tile maps of 1,000 by 1,000, with 1 to 93 kinds, took up to 5 seconds and
-400 MB.
+400 MB. A 64 by 64 window of one took about a fiftieth of a second or less.
 
 ## How far you can trust it
 The proved claims on `run` in src/main.stet cover a run from the bytes that it reads to the text
@@ -129,9 +155,9 @@ and nothing else. Some parts of that hold by proof alone, and some because the a
 - The holes are the outlines that lie inside an odd number of others, and the pieces are the rest.
 - The text gives each rectangle, cut and count of the answer, under the right label.
 
-Of tile maps:
-- A map is refused just when it has a bad character or no tile to cover, and no report is then printed.
-  The character that's found is the first bad one. Putting it into the message is only tested.
+Of tile maps, where with `--window` the tiles are just those in the window:
+- A map is refused just when it has a bad character anywhere, or no tile to cover, and no report is then
+  printed. The character that's found is the first bad one. Putting it into the message is only tested.
 - Without `--solid`, each kind that's present is reported once, in ASCII order, and the total is the
   number of all their rectangles.
 - The counts of inward corners and of joining cuts found are those of the tiles, even where they meet
@@ -145,7 +171,9 @@ go round just its tiles.
 **Checked on every run,** before anything is printed. It's proved that an answer which passes the
 checks has these properties. One that didn't would stop the program with code 101.
 - The rectangles cover all of the shape and nothing else, and never overlap. In a map, the shape is
-  the tiles of one kind, or those that `--solid` lists, just as they're written.
+  the tiles of one kind, or those that `--solid` lists, just as they're written. With `--window`, it's
+  those of them that are in the window.
+- No rectangle reaches outside the window.
 - No fewer rectangles with whole-number corners could do that. The theorem behind this is proved
   too, in src/minimum.stet. So the two preferences never give different numbers of rectangles.
 - The joining cuts that are listed as made never meet, and no larger set could be made.
@@ -163,6 +191,8 @@ given as a tile map, as are those whose tiles meet at a corner.
 - That the pieces and holes, counted by their outlines, are the connected regions that you'd see. For a
   tile map, only the pieces less the holes is checked on every run, and neither count is proved.
 - That a tile map gets the very same rectangles and cuts as its outlines would.
+- That a window gets the very same answer as a map that's empty outside it, and that one which holds the
+  whole map changes nothing. These are tried on random maps and on examples, not by the search.
 - The order of the lines, how a refusal is reported, the options, and reading the file.
 
 The proofs rely on Stet's standard library, and on these definitions, which are short enough to read:
@@ -170,6 +200,7 @@ The proofs rely on Stet's standard library, and on these definitions, which are 
 | What | Where |
 |-|-|
 | An input's lines, points and tiles | src/syntax.stet, and `are_drawn` in src/outlines.stet |
+| A window, and staying within it | `is_in_view` and `stay_within` in src/windows.stet |
 | Edges, cuts and rectangles | src/geometry.stet |
 | Touching, and a reason to refuse | `visits` and `has_fault` in src/shape.stet, and `is_refused` in src/main.stet |
 | The inside, inward corners and joining cuts | src/region.stet |
