@@ -140,56 +140,59 @@ took from 1 to 20 seconds. Tile maps of 1,000 by 1,000, with 1 to 93 kinds, took
 400 MB. A 64 by 64 window of one took about a fiftieth of a second or less.
 
 ## How far you can trust it
-The proved claims on `run` in src/main.stet cover a run from the bytes that it reads to the text
-that it prints. If the run ends with 0, it has printed the report of a right answer for that input,
-and nothing else. Some parts of that hold by proof alone, and some because the answer is checked.
+The proofs follow a run from the bytes that it reads to the text that it prints. Reading your options,
+and passing them on to the proved code, is only tested. The main claims are on `run` in src/main.stet.
 
-**Proved,** for every run that doesn't stop with an internal error (code 101). Of outlines:
-- The outlines are the ones in the text, point for point, and each is closed.
+Some rules below hold by proof alone. Others hold because the program checks its own work, and would
+stop with an internal error (code 101) rather than print an answer that fails a check. That this never
+happens is only tested.
+
+**Proved,** for every run that ends without an internal error:
+- A run that exits with 0 has printed its whole report, and nothing else. The report gives each rectangle,
+  cut and count under the right label, with every point multiplied by the tile size.
+- The counts of inward corners and of joining cuts found are true, even where tiles meet at a corner.
+- A run with valid options only fails if the input is refused, or reading or writing fails. A refused
+  input gets no report.
+- The fault that's found is real: the first bad line, a map's first bad character, or a point where two
+  edges touch. Putting it into the message is only tested.
+
+For outlines:
+- They're read point for point as you wrote them, and each is closed.
 - No shape is accepted whose edges touch or cross, other than where one leads into the next.
-- An input is only refused if it has a bad line, no outline, or outlines that touch. No rectangle is
-  then printed. Apart from that, a run with valid options only fails if reading or writing does.
-- The fault that's found is true: the line is the first bad one, or the two lines do touch at that
-  point. Putting it into the message is only tested.
-- The counts of inward corners and of joining cuts found are those of the shape. None is missed.
+- An input is only refused if it has a bad line, no outline, or outlines that touch.
 - The holes are the outlines that lie inside an odd number of others, and the pieces are the rest.
-- The text gives each rectangle, cut and count of the answer, under the right label.
 
-Of tile maps, where with `--window` the tiles are just those in the window:
-- A map is refused just when it has a bad character anywhere, or no tile to cover, and no report is then
-  printed. The character that's found is the first bad one. Putting it into the message is only tested.
+For tile maps, where with `--window` only the tiles in the window count:
+- A map is refused just when it has no tile to cover, or a bad character, even outside the window.
 - Without `--solid`, each kind that's present is reported once, in ASCII order, and the total is the
   number of all their rectangles.
-- The counts of inward corners and of joining cuts found are those of the tiles, even where they meet
-  at a corner.
-- The text gives each rectangle, cut and count, with every point multiplied by the tile size.
 
-The proofs of those counts lean on facts that are checked on every run instead: that no two horizontal
-edges overlap, that each outline's lowest point is a corner, and that the outlines traced from a map
-go round just its tiles.
+A map's counts of pieces and holes aren't proved. Their difference is checked on every run, and each
+count by itself is only tested.
 
 **Checked on every run,** before anything is printed. It's proved that an answer which passes the
-checks has these properties. One that didn't would stop the program with code 101.
+checks keeps these rules:
 - The rectangles cover all of the shape and nothing else, and never overlap. In a map, the shape is
   the tiles of one kind, or those that `--solid` lists, just as they're written. With `--window`, it's
   those of them that are in the window.
 - No rectangle reaches outside the window.
-- No fewer rectangles with whole-number corners could do that. The theorem behind this is proved
-  too, in src/minimum.stet. So the two preferences never give different numbers of rectangles.
+- No division of the shape at whole-number corners has fewer rectangles, so the two preferences always
+  give the same number. The theorem behind this is proved too, in src/minimum.stet.
 - The joining cuts that are listed as made never meet, and no larger set could be made.
 - Every joining cut is either made or matched with one that it meets, just once.
 - The number of rectangles is what the counts add up to.
+- The outlines that the program traces from a map go round just its tiles. The proofs of the counts rely
+  on this, and on two smaller checks of the outlines.
 
 **Only tested.** Most of this is compared with an exhaustive search, on every 4 by 4 map of tiles
 and on random maps of up to 9 by 14. Each map is tried on unit tiles, and stretched to uneven,
 negative and 64-bit coordinates, with none, some or all of the points along its sides. Each is also
 given as a tile map, as are those whose tiles meet at a corner.
-- That every run ends, and that no check fails. Nothing is proved about the matching or the cutting,
-  or about time and memory.
+- That every run ends, and that no check fails. Nothing is proved about how the matching and the cuts
+  are worked out, or about time and memory.
 - That the rectangles are split along the cuts that are listed as made, and that the preference is
   followed. The count of single cuts is just the inward corners that those cuts leave.
-- That the pieces and holes, counted by their outlines, are the connected regions that you'd see. For a
-  tile map, only the pieces less the holes is checked on every run, and neither count is proved.
+- That the pieces and holes are the connected regions that you'd see.
 - That a tile map gets the very same rectangles and cuts as its outlines would.
 - That a window gets the very same answer as a map that's empty outside it, and that one which holds the
   whole map changes nothing. These are tried on random maps and on examples, not by the search.
@@ -206,4 +209,4 @@ The proofs rely on Stet's standard library, and on these definitions, which are 
 | The inside, inward corners and joining cuts | src/region.stet |
 | A right answer | `is_right` in src/partition.stet, and the definitions that it names |
 | A right answer for a map | `divides` and `are_sections` in src/sections.stet |
-| The report's text | src/layout.stet |
+| The report's text | src/layout.stet, and `Options.style` in src/main.stet |
