@@ -37,3 +37,33 @@
            if (x <= y && !seen[x, y]++) { n--; print x "," y, x + 1 "," y, x + 1 "," y + 1, x "," y + 1 }
          }
        }'
+
+## 2027-01-07, at 749f33c
+**No bug found.** This review looked where the one above didn't, and that one's three points still stand.
+
+### What was tried
+- Twelve maps of 500 by 500, such as terrain, mazes and rings, whole and in 64 by 64 chunks. The cover, the
+  listed cuts and the order were right, and the unproved counts of pieces and holes agreed with a flood fill.
+- Older builds. 3,000 maps got the same output and refusals as before `--window` was added, with no window
+  and with a whole one. 1,000 sets of outlines got the same as before `--tiles`. README.md's examples match.
+- A search of 1,200 generated shapes for a slow matching: bands, lattices, spirals, clusters and staircases.
+  The slowest twelve took 17 to 32 seconds at a million corners, so none was worse than point 3 above.
+- Larger inputs, for time and crashes. Twelve levels of 4 to 20 million tiles took at most 29 seconds and
+  1.8 GB. A 4.4 GB file was read to its end. Outlines nested 250,000 deep, coordinates that are multiples of
+  large powers of two, and numbers of ten million digits each took under 2 seconds.
+- Terminals, sockets, named and non-blocking pipes, signals at each stage, a limit on the output's size, and a
+  file replaced or emptied during a run. Also odd file names, and `--solid` values that look like options.
+
+### For the owner to decide
+1. **A comment runs on past a Unicode line break, and can hide an outline.** Lines end only at LF or CR LF, as
+   NOTES.md says. A lone CR is refused because it may be a line break, but U+2028, U+2029, U+0085, a vertical
+   tab or a form feed in a comment isn't. This prints one rectangle and no hole, and exits with 0, though an
+   editor may show the hole on a line of its own. Such files are rare. Should they be refused too?
+
+       printf '0,0 4,0 4,4 0,4 # panel\342\200\2501,1 2,1 2,2 1,2\n' | ./rectangles
+
+2. **A second `--window` silently replaces the first,** as a second `--solid` does above. Someone who asks for
+   two chunks gets one. The first isn't checked either, so `--tiles --window 0,0,0,0 --window 2,0,1,1
+   examples/room.txt` exits with 0, where the ticket gives 2 for a bad value. NOTES.md documents both.
+3. **`--help > /dev/full` exits with 101,** which README.md calls an internal error. A report that can't be
+   written gets 3. The message is clear, and README.md only promises 3 for a report.
