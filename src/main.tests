@@ -221,8 +221,8 @@ test "--solid refuses a map with none of its kinds, or with a bad character" wit
   })
 }
 
-fn expect_wrong_option(arguments: Str, option: Str) {
-  ended = run_command(arguments, input: tee)
+fn expect_wrong_option(arguments: Str, option: Str, input: Str = tee) {
+  ended = run_command(arguments, input: input)
   expect ended.exit_code == 2 and ended.stdout == "" and ended.stderr.contains(option)
 }
 
@@ -506,5 +506,58 @@ test "--help shows a window, and its example is true" with scenarios {
         .lines()
         .filter(line => line.starts_with("kind") or line.starts_with("rectangle"))
       == ["kind: #", "rectangle 3,0 4,1", "rectangle 5,0 6,1", "kind: D", "rectangle 4,0 5,1"]
+  })
+}
+
+test "a second --solid, --window or --prefer exits with 2" with scenarios {
+  with_tool(() => {
+    expect_wrong_option("--tiles --solid # --solid D", "--solid", "##D##\n")
+    expect_wrong_option("--tiles --window 0,0,2,1 --window=2,0,1,1", "--window", "##D##\n")
+    expect_wrong_option(
+      "--prefer vertical --cuts --prefer vertical",
+      "--prefer",
+      "0,0 4,0 4,3 0,3\n",
+    )
+  })
+}
+
+test "no option takes two values, whether the first is the same, different or bad" with scenarios {
+  (option, value, other, bad) = each(
+    ("--solid", "#", "D", "é"),
+    ("--window", "0,0,2,1", "2,0,1,1", "0,0,0,0"),
+    ("--tile-size", "2", "16,8", "0"),
+    ("--prefer", "vertical", "horizontal", "sideways"),
+  )
+
+  first = option + each(" ", "=") + each(value, other, bad)
+  second = option + each(" ", "=") + value
+  with_tool(() => {
+    expect run_command("--tiles {second}", input: "##D##\n").exit_code == 0
+    expect_wrong_option("{first} --tiles {second}", "{option} was given twice", "##D##\n")
+  })
+}
+
+test "a flag may be repeated, and the CHARS of --solid may look like an option" with scenarios {
+  stdout = """
+    rectangle 0,0 2,1
+
+    pieces: 1
+    holes: 0
+    inward corners: 0
+    joining cuts found: 0
+    matched pairs: 0
+    joining cuts made: 0
+    single cuts: 0
+    minimum: 1 = 1 piece + 0 joining cuts + 0 single cuts - 0 holes
+
+    """
+
+  arguments = each(
+    "--tiles --cuts --tiles --cuts --solid --solid",
+    "--tiles --solid --tile-size --tile-size 1",
+  )
+
+  with_tool(() => {
+    expect run_command(arguments, input: "-s.#\n") == CommandResult { stdout }
   })
 }
