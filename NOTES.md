@@ -24,6 +24,7 @@
 10. No printed rectangle reaches outside the window. With a window, my shape in the rules above is
     the part that's in it.
 11. A window that holds the whole map gives exactly what I get without one.
+12. No value that I give an option is silently dropped.
 
 ## Other rules
 - Separate pieces may share an input, and are counted together.
@@ -44,4 +45,3 @@
 - The argument after `--solid` is always its CHARS, even if it begins with a dash, as `-|` does.
 - A tile size is written in digits alone, with no sign or space.
 - A window with nothing to cover gets the same message as an empty map, which rule 11 needs.
-- If an option is repeated, its last value is used, and the earlier ones aren't checked.

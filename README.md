@@ -6,7 +6,8 @@ behind that minimum. Build it with `stet build -o rectangles`.
     ./rectangles [--prefer horizontal|vertical] [--cuts] [FILE]
     ./rectangles --tiles [--solid CHARS] [--tile-size W,H] [--window X,Y,W,H] [--prefer …] [--cuts] [FILE]
 
-It reads outlines, or a [tile map](#tile-maps), from FILE or standard input.
+It reads outlines, or a [tile map](#tile-maps), from FILE or standard input. An option that takes a value
+may only be given once, even with the same value. `--cuts` and `--tiles` may be repeated.
 
 ## Outlines
 Each line is one closed outline, as its points in order, going either way round. `#` begins a comment.

@@ -136,7 +136,7 @@ fn complain(exit_code: u8, message: Str) -> u8 {
 }
 
 fn main() -> u8 {
-  options = cli.read<Options>("rectangles") catch e { return cli.report(e) }
+  options = cli.read<Options>("rectangles", reject_repeats: true) catch e { return cli.report(e) }
   run(options)
 }
 
