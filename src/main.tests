@@ -74,6 +74,44 @@ test "lines that end with just a CR are refused, not joined or lost in a comment
   })
 }
 
+test "a comment can't hide a hole behind another kind of line break" with scenarios {
+  line_break = each("\u{2028}", "\u{2029}", "\u{85}", "\u{b}", "\u{c}")
+  (input, line) = each(
+    ("# two outlines\n0,0 4,0 4,4 0,4 # panel{line_break}1,1 2,1 2,2 1,2\n", 2),
+    ("0,0 4,0 4,4 0,4\n\n# hole{line_break}1,1 2,1 2,2 1,2\nnonsense\n", 3),
+  )
+
+  with_tool(() => {
+    ended = run_command("", input: input)
+    expect ended.exit_code == 1 and ended.stdout == ""
+    expect ended.stderr.starts_with("rectangles: line {line}: ")
+  })
+}
+
+test "a comment may end with a line break, and a form feed may stand alone" with scenarios {
+  input = "# Åland… panel\u{2028}\n0,0 4,0 4,4 0,4\n\u{c}\n1,1 2,1 2,2 1,2 # hole\u{85}\n"
+  stdout = """
+    rectangle 0,0 4,1
+    rectangle 0,1 1,2
+    rectangle 2,1 4,2
+    rectangle 0,2 4,4
+
+    pieces: 1
+    holes: 1
+    inward corners: 4
+    joining cuts found: 0
+    matched pairs: 0
+    joining cuts made: 0
+    single cuts: 4
+    minimum: 4 = 1 piece + 0 joining cuts + 4 single cuts - 1 hole
+
+    """
+
+  with_tool(() => {
+    expect run_command("", input: input) == CommandResult { stdout }
+  })
+}
+
 test "a missing file or a wrong option exits with 2" with scenarios {
   with_tool(() => {
     expect run_command("x")
