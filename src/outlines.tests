@@ -26,6 +26,26 @@ test "no line ending joins two outlines or loses one" {
   }
 }
 
+// Some of these share bytes with a break, and the last three aren't UTF-8.
+fn comment_texts() -> List<List<u8>> {
+  texts: List<Text> = ["1,1 2,1 2,2 1,2", "#", "Å", "…", "\u{2027}", "\u{a0}"]
+  texts.map(text => copy text.bytes) + [[0x85], [0xe2, 0x80], [0xc2]]
+}
+
+test "a break is refused just when there's text on both sides of it" {
+  breaks: List<Text> = ["\u{b}", "\u{c}", "\u{85}", "\u{2028}", "\u{2029}"]
+  outline = "0,0 4,0 4,4 0,4"
+  for text in comment_texts() {
+    for line_break in breaks {
+      for gap in breaks + ["", " \t"] {
+        line = concat([outline, " # ", text, line_break, gap])
+        expect describe(line) == describe(outline)
+        expect describe(concat([line, text])).starts_with("line 1: the line break")
+      }
+    }
+  }
+}
+
 test "a word that isn't a point is refused" {
   word = each("1", "1,", ",1", "1,2,3", "1.5,2", "a,b", "9223372036854775808,0")
   expect read_outlines("\n0,0 {word}") fails BadLine { line: 2, problem: :not_a_point(_) }

@@ -8,13 +8,44 @@ pub spec fn lines_of(input: [u8]) -> [[u8]] {
   (if input.starts_with(byte_order_mark) { input[3..] } else { input }).parts('\n')
 }
 
-// Many programs end a line at a CR, so text on both sides of one isn't surely a single line.
+// Many programs end a line at a CR or at one of Unicode's other breaks, so text on both sides of
+// one isn't surely a single line.
 pub spec fn is_one_line(line: [u8]) -> Bool {
-  every at in 0..line.size {
-    if line[at] == '\r' {
-      (every i in 0..at { line[i].is_space() }) or every i in at..line.size { line[i].is_space() }
-    }
+  not has_inner_return(line) and not has_inner_break(line)
+}
+
+spec fn has_inner_return(line: [u8]) -> Bool {
+  any at in 0..line.size {
+    line[at] == '\r'
+      and (any i in 0..at { not line[i].is_space() })
+      and any i in at..line.size { not line[i].is_space() }
   }
+}
+
+pub spec fn has_inner_break(line: [u8]) -> Bool {
+  any at in 0..line.size {
+    is_in_break(line, at)
+      and (any i in 0..at { is_text(line, i) })
+      and any i in at..line.size { is_text(line, i) }
+  }
+}
+
+// The byte at this position is part of a line break, other than a CR or an LF.
+pub spec fn is_in_break(line: [u8], at: Int) -> Bool {
+  is_part_of("\u{b}", line, at)
+    or is_part_of("\u{c}", line, at)
+    or is_part_of("\u{85}", line, at)
+    or is_part_of("\u{2028}", line, at)
+    or is_part_of("\u{2029}", line, at)
+}
+
+spec fn is_part_of(character: [u8], line: [u8], at: Int) -> Bool {
+  any i in 0..character.size { 0 <= at - i < line.size and line[at - i..].starts_with(character) }
+}
+
+// A break isn't text itself, so a comment may end with several.
+pub spec fn is_text(line: [u8], at: Int) -> Bool {
+  line.get(at) is some(byte) and not byte.is_space() and not is_in_break(line, at)
 }
 
 // A comment runs from # to the end of its line.
