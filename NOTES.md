@@ -25,12 +25,14 @@
     the part that's in it.
 11. A window that holds the whole map gives exactly what I get without one.
 12. No value that I give an option is silently dropped.
+13. No outline is hidden behind a CR, U+2028, U+2029, U+0085, a vertical tab or a form feed.
 
 ## Other rules
 - Separate pieces may share an input, and are counted together.
 - An input with no outline is refused, so that a failed command earlier in a pipe gets noticed.
-- Lines of outlines end with LF or CR LF. One that has text on both sides of a CR is refused, even
-  in a comment, since it may be two lines.
+- Spaces, tabs, CRs and form feeds never count as text on one side of a line break. The other four
+  breaks count as text beside a CR, but not beside each other or a form feed. So a comment may end
+  with two U+2028s, but not with a CR and then a U+2028.
 - An outline may have points partway along a side, repeat a point at once, or end with its first
   point. One that doubles back along itself counts as touching.
 - A coordinate may be any signed 64-bit number, and there's no limit on the input's size.

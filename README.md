@@ -14,6 +14,9 @@ Each line is one closed outline, as its points in order, going either way round.
 Coordinates are whole numbers, so for fractions use a smaller unit: 2.5 cm is 25 mm. An outline inside
 another is a hole, and one inside a hole is an island. Outlines may not touch themselves or each other.
 
+Lines end with LF or CR LF. One that has text on both sides of a CR, U+2028, U+2029, U+0085, a vertical
+tab or a form feed is refused, even in a comment, since it may look like two lines.
+
     $ cat examples/panel.txt
     # A panel with a notch in one corner, and a window.
     0,0 8,0 8,4 6,4 6,6 0,6
@@ -159,6 +162,7 @@ happens is only tested.
 
 For outlines:
 - They're read point for point as you wrote them, and each is closed.
+- No input is accepted that has a line with text on both sides of a CR or of one of the five other breaks.
 - No shape is accepted whose edges touch or cross, other than where one leads into the next.
 - An input is only refused if it has a bad line, no outline, or outlines that touch.
 - The holes are the outlines that lie inside an odd number of others, and the pieces are the rest.

@@ -40,7 +40,9 @@ pub spec fn is_in_break(line: [u8], at: Int) -> Bool {
 }
 
 spec fn is_part_of(character: [u8], line: [u8], at: Int) -> Bool {
-  any i in 0..character.size { 0 <= at - i < line.size and line[at - i..].starts_with(character) }
+  any i in 0..character.size {
+    0 <= at - i < line.size and line[at - i..].starts_with(character)
+  }
 }
 
 // A break isn't text itself, so a comment may end with several.
