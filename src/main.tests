@@ -112,6 +112,35 @@ test "a comment may end with a line break, and a form feed may stand alone" with
   })
 }
 
+test "a refusal shows the bytes that make a point only look right" with scenarios {
+  (word, shown) = each(
+    ("\u{feff}1,1", `\xef\xbb\xbf1,1`),
+    ("1,\u{200b}1", `1,\xe2\x80\x8b1`),
+    ("1,1\u{a0}2,1", `1,1\xc2\xa02,1`),
+    ("\u{2212}1,1", `\xe2\x88\x921,1`),
+    ("1,1\u{2028}", `1,1\xe2\x80\xa8`),
+  )
+
+  expected = "expected a point such as 3,-4, in whole numbers that fit in 64 bits"
+  with_tool(() => {
+    expect run_command("", input: "0,0 4,0 4,4 0,4\n{word}\n")
+      == refusal("line 2: {expected}, but found '{shown}'")
+  })
+}
+
+test "an unknown option shows the bytes that make it only look right" with scenarios {
+  stderr = `rectangles: unknown option "--cuts\xe2\x80\x8b". Did you mean --cuts? (see --help)`
+  with_tool(() => {
+    expect run_command("--cuts\u{200b}") == CommandResult { exit_code: 2, stderr: "{stderr}\n" }
+  })
+}
+
+test "a file's name is shown as it's written" with scenarios {
+  with_tool(() => {
+    expect run_command("Åland").stderr == "rectangles: \"Åland\": no such file or folder\n"
+  })
+}
+
 test "a missing file or a wrong option exits with 2" with scenarios {
   with_tool(() => {
     expect run_command("x")
