@@ -1,4 +1,6 @@
 // These tests run the real main on a simulated machine.
+import shlex
+import system
 import tasks
 import server/scenarios { CommandResult, run_command, start_command, write_file }
 
@@ -133,6 +135,46 @@ test "an unknown option shows the bytes that make it only look right" with scena
   with_tool(() => {
     expect run_command("--cuts\u{200b}") == CommandResult { exit_code: 2, stderr: "{stderr}\n" }
   })
+}
+
+// The message is one line of printable ASCII, and has these bytes once its escapes are read back.
+fn expect_shown(message: Str, bytes: [u8]) {
+  line = message.trim_suffix("\n")
+  expect line.bytes.all(byte => byte is ' '..='~')
+
+  var read_back = copy line.bytes
+  for byte in 0..256 {
+    if byte is not 0x20..=0x7e {
+      read_back = read_back.replace("\\x{byte.hex(2)}", [u8(byte)])
+    }
+  }
+
+  expect read_back.contains(bytes)
+}
+
+// Gives the bytes inside a word and inside an option, unless they'd end one.
+fn expect_quoted(bytes: [u8]) {
+  if not bytes.any(byte => byte.is_space() or byte == '#') {
+    // At the end of its line, the word may even end with a line break.
+    word = concat(["?", bytes])
+    expect_shown(run_command("", input: word).stderr, concat(["'", word, "'"]))
+  }
+
+  // std/cli escapes a quote or a backslash too, and no argument can hold a zero.
+  if not bytes.any(byte => byte is '=' | '"' | '\\' | 0) {
+    option = concat(["--?", bytes])
+    ended = run_command(shlex.join([system.decode_file_name(option)]))
+    expect_shown(ended.stderr, concat(["\"", option, "\""]))
+  }
+}
+
+test "any byte that's quoted can be seen" with scenarios {
+  with_tool(() => for byte in 0..256 { expect_quoted([u8(byte)]) })
+}
+
+test "any character that's quoted can be seen, even after a stray byte" (byte: u8, character: Char)
+    with scenarios {
+  with_tool(() => expect_quoted(concat([[byte | 0x80], "{character}"])))
 }
 
 test "a file's name is shown as it's written" with scenarios {
