@@ -26,6 +26,7 @@
 11. A window that holds the whole map gives exactly what I get without one.
 12. No value that I give an option is silently dropped.
 13. No outline is hidden behind a CR, U+2028, U+2029, U+0085, a vertical tab or a form feed.
+14. When a message quotes my input, I can see every byte of what it quotes.
 
 ## Other rules
 - Separate pieces may share an input, and are counted together.
@@ -37,6 +38,8 @@
   point. One that doubles back along itself counts as touching.
 - A coordinate may be any signed 64-bit number, and there's no limit on the input's size.
 - Only one fault is reported: the first bad line, or else one point where outlines touch.
+- A message quotes at most the first 60 bytes of a word, without cutting a character, and then `...`.
+  A backslash in the word is printable, so it's shown as it is.
 - The preference picks the largest set of joining cuts that has the most in that direction, and all
   single cuts run that way.
 - Rectangles and cuts are listed by their lowest point, by y and then x. The output doesn't depend

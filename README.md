@@ -139,6 +139,9 @@ anywhere in the map.
 It exits with 1 if the input is refused, 2 for a wrong option or a file that can't be read, and 3 if
 the report can't be written. A closed pipe, as with `| head`, ends it quietly with 141.
 
+Where a message quotes your input or an unknown option, each byte outside printable ASCII is shown as
+`\x` and two hex digits. So a point with a byte-order mark before it reads `'\xef\xbb\xbf1,1'`.
+
 Outlines of scattered holes with 100,000 corners take under a second, and shapes with a million corners
 took from 1 to 20 seconds. Tile maps of 1,000 by 1,000, with 1 to 93 kinds, took up to 5 seconds and
 400 MB. A 64 by 64 window of one took about a fiftieth of a second or less.

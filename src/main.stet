@@ -7,6 +7,7 @@ import ./layout { report_text, sections_text }
 import ./level { Level, has_bad_tile }
 import ./outlines { are_drawn }
 import ./partition { Partition, is_right }
+import ./quoting { visible }
 import ./report
 import ./sections { Section, are_sections, divide_each_kind, divide_merged, divides }
 import ./shape { Shape, has_fault, never_touch }
@@ -135,8 +136,23 @@ fn complain(exit_code: u8, message: Str) -> u8 {
   io.report(exit_code, "rectangles: {system.unquoted_line(message)}")
 }
 
+// std/cli quotes an unknown option with most characters as they are, and writes a byte that isn't
+// UTF-8 as \x{ff}. It escapes backslashes, so nothing else there has that form.
+fn with_visible_bytes(take error: cli.Error) -> cli.Error {
+  if error.reason is not :unknown_option { return error }
+  var message = visible("{error}")
+  for byte in 0x80..=0xff {
+    message = message.replace("\\x\{{byte.hex(2)}}", "\\x{byte.hex(2)}")
+  }
+
+  cli.invalid("rectangles", system.unquoted_line(message))
+}
+
 fn main() -> u8 {
-  options = cli.read<Options>("rectangles", reject_repeats: true) catch e { return cli.report(e) }
+  options = cli.read<Options>("rectangles", reject_repeats: true) catch e {
+    return cli.report(with_visible_bytes(e))
+  }
+
   run(options)
 }
 

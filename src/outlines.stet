@@ -1,12 +1,12 @@
 // Reads outlines from text. Each line is one closed outline, such as `0,0 4,0 4,3 0,3`.
 import ./geometry { Edge, Point }
+import ./quoting { excerpt }
 import ./syntax {
   after, draws, has_inner_break, is_blank, is_in_break, is_one_line, is_right_angled, is_text,
   is_valid, joins, lines_of, spells, spells_all,
 }
 
 pub const byte_order_mark = "\u{feff}"
-const excerpt_bytes = 60
 
 pub type Outline { pub readonly edges: List<Edge> }
   claim @edges.size >= 4
@@ -155,12 +155,6 @@ fn read_points(text: [u8], line: Int) -> List<Point> {
   content.words().map(word => {
     read_point(word) else fail BadLine { line, problem: :not_a_point(excerpt(word)) }
   })
-}
-
-// A file of the wrong kind may be one huge word, which would flood the terminal.
-fn excerpt(word: [u8]) -> Text {
-  text = word.utf8_lossy()
-  if text.size <= excerpt_bytes { text } else { "{text.first_bytes(excerpt_bytes)}..." }
 }
 
 fn read_point(word: [u8]) -> Point? {

@@ -66,3 +66,8 @@ test "an outline with fewer than four corners is refused" {
 test "only the start of a long word is quoted" {
   expect describe("a".repeat(1000)).ends_with("found '{"a".repeat(60)}...'")
 }
+
+test "a quote is cut by the input's bytes, and never inside a character" {
+  expect describe("é".repeat(30)).ends_with("found '{`\xc3\xa9`.repeat(30)}'")
+  expect describe("a" + "é".repeat(30)).ends_with("found 'a{`\xc3\xa9`.repeat(29)}...'")
+}
