@@ -193,8 +193,9 @@ test "a missing file or a wrong option exits with 2" with scenarios {
 }
 
 test "a reader that goes away ends the tool with 141" with scenarios {
+  arguments = each("tee", "--help")
   with_tool(() => {
-    process = start_command("tee")
+    process = start_command(arguments)
     process.close_output()
     expect process.wait_for_exit(1m) == 141
   })

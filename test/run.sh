@@ -35,6 +35,8 @@ expect_text out usage
 
 # Not every system has this device, which refuses all writes.
 if [ -c /dev/full ]; then
-  expect_exit 3 sh -c '"$PROGRAM" in > /dev/full'
-  expect_text err 'the output is incomplete'
+  for argument in in --help -h; do
+    expect_exit 3 sh -c '"$PROGRAM" "$1" > /dev/full' sh "$argument"
+    expect_text err 'the output is incomplete'
+  done
 fi
