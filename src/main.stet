@@ -149,6 +149,11 @@ fn with_visible_bytes(take error: cli.Error) -> cli.Error {
 }
 
 fn main() -> u8 {
+  // Console can't say that output was lost, which would then pass for an internal error.
+  claim Console.print never called and Console.line never called
+  claim if result == 0 { io.with_stdout returned _ }
+  claim if io.with_stdout failed _ { result == exit_output_lost }
+
   options = cli.read<Options>("rectangles", reject_repeats: true) catch e {
     return cli.report(with_visible_bytes(e))
   }
