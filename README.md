@@ -137,7 +137,7 @@ anywhere in the map.
 
 ## Exit codes and speed
 It exits with 1 if the input is refused, 2 for a wrong option or a file that can't be read, and 3 if
-the report can't be written. A closed pipe, as with `| head`, ends it quietly with 141.
+the report or the help can't be written. A closed pipe, as with `| head`, ends it quietly with 141.
 
 Where a message quotes your input or an unknown option, each byte outside printable ASCII is shown as
 `\x` and two hex digits. So a point with a byte-order mark before it reads `'\xef\xbb\xbf1,1'`.
@@ -155,11 +155,13 @@ stop with an internal error (code 101) rather than print an answer that fails a 
 happens is only tested.
 
 **Proved,** for every run that ends without an internal error:
-- A run that exits with 0 has printed its whole report, and nothing else. The report gives each rectangle,
-  cut and count under the right label, with every point multiplied by the tile size.
+- Unless it was asked for help, a run that exits with 0 has printed its whole report, and nothing else.
+  The report gives each rectangle, cut and count under the right label, with every point multiplied by
+  the tile size.
 - The counts of inward corners and of joining cuts found are true, even where tiles meet at a corner.
 - A run with valid options only fails if the input is refused, or reading or writing fails. A refused
   input gets no report.
+- If writing the report or the help fails, the exit code is 3, unless a closed pipe ends the run.
 - The fault that's found is real: the first bad line, a map's first bad character, or a point where two
   edges touch. Putting it into the message is only tested.
 
@@ -204,7 +206,8 @@ given as a tile map, as are those whose tiles meet at a corner.
 - That a tile map gets the very same rectangles and cuts as its outlines would.
 - That a window gets the very same answer as a map that's empty outside it, and that one which holds the
   whole map changes nothing. These are tried on random maps and on examples, not by the search.
-- The order of the lines, how a refusal is reported, the options, and reading the file.
+- The order of the lines, how a refusal is reported and what it quotes, the options and the help, and
+  reading the file.
 
 The proofs rely on Stet's standard library, and on these definitions, which are short enough to read:
 

@@ -154,7 +154,8 @@ fn main() -> u8 {
   claim if result == 0 { io.with_stdout returned _ }
   claim if io.with_stdout failed _ { result == exit_output_lost }
 
-  options = cli.read<Options>("rectangles", reject_repeats: true) catch e {
+  options = cli.read<Options>("rectangles", reject_repeats: true, prints_help: false) catch e {
+    if e.reason is :help { return write_output(e.help.map(line => "{line}\n").join("")) }
     return cli.report(with_visible_bytes(e))
   }
 
@@ -182,6 +183,11 @@ fn run(options: Options) -> u8 {
 
   input = read_input(options.file) catch e { return complain(exit_unreadable, "{e}") }
   output = answer(input, options) catch e { return complain(exit_refused, "{e}") }
+  write_output(output)
+}
+
+// Returns the exit code.
+fn write_output(output: Str) -> u8 {
   io.with_stdout(print => print(output)) catch e {
     return complain(exit_output_lost, "the output is incomplete: {e}")
   }

@@ -341,6 +341,15 @@ test "--solid with a bad value or without --tiles exits with 2" with scenarios {
   with_tool(() => expect_wrong_option(arguments, "--solid"))
 }
 
+test "--help and -h print the whole help, and exit with 0" with scenarios {
+  with_tool(() => {
+    help = run_command("--help").stdout
+    expect help.starts_with("usage: rectangles [options] [FILE]\nDivides")
+    expect help.ends_with("X,Y\n  -h, --help\n")
+    expect run_command(each("--help", "-h")) == CommandResult { stdout: help }
+  })
+}
+
 // The help would leave out a row that began with #.
 test "--help shows a map" with scenarios {
   with_tool(() => {
