@@ -142,9 +142,14 @@ the report or the help can't be written. A closed pipe, as with `| head`, ends i
 Where a message quotes your input or an unknown option, each byte outside printable ASCII is shown as
 `\x` and two hex digits. So a point with a byte-order mark before it reads `'\xef\xbb\xbf1,1'`.
 
-Outlines of scattered holes with 100,000 corners take under a second, and shapes with a million corners
-took from 1 to 20 seconds. Tile maps of 1,000 by 1,000, with 1 to 93 kinds, took up to 5 seconds and
-400 MB. A 64 by 64 window of one took about a fiftieth of a second or less.
+The time depends on how the holes lie, and has no promised limit. These are only measurements:
+- Outlines of scattered holes with 100,000 corners took about a second or less, and many shapes with a
+  million corners took from 1 to 20 seconds.
+- The slowest case known at a million corners has 250,000 holes scattered over one diagonal half of a
+  square. It took from 27 to 39 seconds, and from 30 to 49 with `--prefer vertical`. REVIEWS.md has a
+  script that writes it.
+- Tile maps of 1,000 by 1,000, with 1 to 93 kinds, took up to 6 seconds and 400 MB. A 64 by 64 window
+  of one took about a fiftieth of a second or less.
 
 ## How far you can trust it
 The proofs follow a run from the bytes that it reads to the text that it prints. Reading your options,
