@@ -1,12 +1,7 @@
 # Notes
 
 ## Open questions
-- Is it right that `--window` divides the window's own tiles? Its ticket says that a rectangle which
-  sticks out is trimmed, but trimming the whole map's rectangles can break rules 3, 4, 8 and 9, so
-  those rules were kept. The same tiles are covered either way. Take the map `#.` / `##` / `#.`:
-  - With `--window 0,1,2,1`, trimming leaves two rectangles, and the program prints one.
-  - With `--window 0,0,2,2`, both give two. But trimming leaves a vertical cut, against `--prefer` and
-    rule 9, and the program cuts horizontally.
+None.
 
 ## Rules that must always hold
 1. My rectangles cover all of my shape, and nothing outside it or in a hole.
@@ -47,6 +42,7 @@
 - A CR at the very end of a map is a lone CR, and is refused. A skipped byte-order mark takes up no
   column.
 - A map's bad character is refused whatever `--solid` lists, and is reported ahead of `no tiles`.
+- A repeated or unknown option is refused even if `--help` comes after it.
 - The argument after `--solid` is always its CHARS, even if it begins with a dash, as `-|` does.
 - A tile size is written in digits alone, with no sign or space.
 - A window with nothing to cover gets the same message as an empty map, which rule 11 needs.
