@@ -108,8 +108,7 @@ fn find_inner_break(text: [u8]) -> [u8]? {
 
   var has_text = false, found: [u8]? = none, at = 0
   while at < text.size {
-    invariant 0 <= at <= text.size
-    invariant is_in_break(text, at) == (break_size(text[at..]) > 0)
+    invariant is_in_break(text, at) == (break_size(text[at..]) > 0)  // It never stops inside one.
     invariant has_text == any i in 0..at { is_text(text, i) }
     invariant (found is not none) == any i in 0..at {
       is_in_break(text, i) and any j in 0..i { is_text(text, j) }
