@@ -21,6 +21,32 @@ const tee_report = """
 
   """
 
+// The block that ends a shape's report, as in `tee_report`, without its last line end.
+fn counts(
+  minimum: Int,
+  pieces: Int = 1,
+  holes: Int = 0,
+  corners: Int = 0,
+  found: Int = 0,
+  pairs: Int = 0,
+  made: Int = 0,
+  single: Int = 0,
+) -> Text {
+  cuts = "{amount(made, "joining cut")} + {amount(single, "single cut")}"
+  """
+    pieces: {pieces}
+    holes: {holes}
+    inward corners: {corners}
+    joining cuts found: {found}
+    matched pairs: {pairs}
+    joining cuts made: {made}
+    single cuts: {single}
+    minimum: {minimum} = {amount(pieces, "piece")} + {cuts} - {amount(holes, "hole")}
+    """
+}
+
+fn amount(count: Int, noun: Str) -> Text { count.with_noun(noun, "{noun}s") }
+
 fn with_tool(scene: fn()) {
   scenarios.run(main, autostart: false, files: [("tee", tee)], scene)
 }
@@ -98,14 +124,7 @@ test "a comment may end with a line break, and a form feed may stand alone" with
     rectangle 2,1 4,2
     rectangle 0,2 4,4
 
-    pieces: 1
-    holes: 1
-    inward corners: 4
-    joining cuts found: 0
-    matched pairs: 0
-    joining cuts made: 0
-    single cuts: 4
-    minimum: 4 = 1 piece + 0 joining cuts + 4 single cuts - 1 hole
+    {counts(minimum: 4, holes: 1, corners: 4, single: 4)}
 
     """
 
@@ -225,14 +244,7 @@ test "--tiles accepts a ring that only closes at a corner" with scenarios {
     rectangle 2,1 3,2
     rectangle 0,2 3,3
 
-    pieces: 1
-    holes: 0
-    inward corners: 3
-    joining cuts found: 0
-    matched pairs: 0
-    joining cuts made: 0
-    single cuts: 3
-    minimum: 4 = 1 piece + 0 joining cuts + 3 single cuts - 0 holes
+    {counts(minimum: 4, corners: 3, single: 3)}
 
     total: 4
 
@@ -253,27 +265,13 @@ test "--tiles reports each kind, and then the total" with scenarios {
     rectangle 1,2 2,4
     rectangle 2,3 3,4
 
-    pieces: 1
-    holes: 1
-    inward corners: 6
-    joining cuts found: 0
-    matched pairs: 0
-    joining cuts made: 0
-    single cuts: 6
-    minimum: 6 = 1 piece + 0 joining cuts + 6 single cuts - 1 hole
+    {counts(minimum: 6, holes: 1, corners: 6, single: 6)}
 
     kind: ~
     rectangle 1,1 2,2
     rectangle 2,2 3,3
 
-    pieces: 2
-    holes: 0
-    inward corners: 0
-    joining cuts found: 0
-    matched pairs: 0
-    joining cuts made: 0
-    single cuts: 0
-    minimum: 2 = 2 pieces + 0 joining cuts + 0 single cuts - 0 holes
+    {counts(minimum: 2, pieces: 2)}
 
     total: 8
 
@@ -298,14 +296,7 @@ test "--solid with a dot selects only the dots that are written" with scenarios 
     rectangle 1,1 3,2
     rectangle 0,2 1,4
 
-    pieces: 2
-    holes: 0
-    inward corners: 0
-    joining cuts found: 0
-    matched pairs: 0
-    joining cuts made: 0
-    single cuts: 0
-    minimum: 2 = 2 pieces + 0 joining cuts + 0 single cuts - 0 holes
+    {counts(minimum: 2, pieces: 2)}
 
     """
 
@@ -365,26 +356,12 @@ test "--tile-size scales rectangles and cuts" with scenarios {
 
     cut 16,8 32,8
 
-    pieces: 1
-    holes: 0
-    inward corners: 2
-    joining cuts found: 1
-    matched pairs: 0
-    joining cuts made: 1
-    single cuts: 0
-    minimum: 2 = 1 piece + 1 joining cut + 0 single cuts - 0 holes
+    {counts(minimum: 2, corners: 2, found: 1, made: 1)}
 
     kind: ~
     rectangle 0,0 16,8
 
-    pieces: 1
-    holes: 0
-    inward corners: 0
-    joining cuts found: 0
-    matched pairs: 0
-    joining cuts made: 0
-    single cuts: 0
-    minimum: 1 = 1 piece + 0 joining cuts + 0 single cuts - 0 holes
+    {counts(minimum: 1)}
 
     total: 3
 
@@ -405,14 +382,7 @@ test "walls and doors can share a rectangle, and one number sets both sizes" wit
     rectangle 128,32 160,64
     rectangle 0,64 160,96
 
-    pieces: 1
-    holes: 1
-    inward corners: 4
-    joining cuts found: 0
-    matched pairs: 0
-    joining cuts made: 0
-    single cuts: 4
-    minimum: 4 = 1 piece + 0 joining cuts + 4 single cuts - 1 hole
+    {counts(minimum: 4, holes: 1, corners: 4, single: 4)}
 
     """
 
@@ -432,7 +402,7 @@ test "--tile-size without --tiles exits with 2, even if it's 1" with scenarios {
   with_tool(() => expect_wrong_option("--tile-size {size}", "--tile-size"))
 }
 
-test "--window trims rectangles at its edge, and counts what's left" with scenarios {
+test "--window divides and counts just the tiles inside it" with scenarios {
   input = "######\n#....#\n#....#\n######\n"
   stdout = """
     kind: #
@@ -440,14 +410,7 @@ test "--window trims rectangles at its edge, and counts what's left" with scenar
     rectangle 5,1 6,3
     rectangle 3,3 6,4
 
-    pieces: 1
-    holes: 0
-    inward corners: 2
-    joining cuts found: 0
-    matched pairs: 0
-    joining cuts made: 0
-    single cuts: 2
-    minimum: 3 = 1 piece + 0 joining cuts + 2 single cuts - 0 holes
+    {counts(minimum: 3, corners: 2, single: 2)}
 
     total: 3
 
@@ -464,38 +427,17 @@ test "--window is in tiles whatever their size, and lists only its own kinds" wi
     kind: #
     rectangle 48,8 64,16
 
-    pieces: 1
-    holes: 0
-    inward corners: 0
-    joining cuts found: 0
-    matched pairs: 0
-    joining cuts made: 0
-    single cuts: 0
-    minimum: 1 = 1 piece + 0 joining cuts + 0 single cuts - 0 holes
+    {counts(minimum: 1)}
 
     kind: D
     rectangle 48,16 64,24
 
-    pieces: 1
-    holes: 0
-    inward corners: 0
-    joining cuts found: 0
-    matched pairs: 0
-    joining cuts made: 0
-    single cuts: 0
-    minimum: 1 = 1 piece + 0 joining cuts + 0 single cuts - 0 holes
+    {counts(minimum: 1)}
 
     kind: ~
     rectangle 64,8 80,24
 
-    pieces: 1
-    holes: 0
-    inward corners: 0
-    joining cuts found: 0
-    matched pairs: 0
-    joining cuts made: 0
-    single cuts: 0
-    minimum: 1 = 1 piece + 0 joining cuts + 0 single cuts - 0 holes
+    {counts(minimum: 1)}
 
     total: 3
 
@@ -514,14 +456,7 @@ test "--window may reach past the map, and works with --solid and --prefer" with
     rectangle 5,0 6,3
     rectangle 2,2 5,3
 
-    pieces: 1
-    holes: 0
-    inward corners: 2
-    joining cuts found: 0
-    matched pairs: 0
-    joining cuts made: 0
-    single cuts: 2
-    minimum: 3 = 1 piece + 0 joining cuts + 2 single cuts - 0 holes
+    {counts(minimum: 3, corners: 2, single: 2)}
 
     """
 
@@ -540,14 +475,7 @@ test "--window lists only its own cuts" with scenarios {
 
     cut 2,1 3,1
 
-    pieces: 1
-    holes: 0
-    inward corners: 2
-    joining cuts found: 1
-    matched pairs: 0
-    joining cuts made: 1
-    single cuts: 0
-    minimum: 2 = 1 piece + 1 joining cut + 0 single cuts - 0 holes
+    {counts(minimum: 2, corners: 2, found: 1, made: 1)}
 
     total: 2
 
@@ -628,19 +556,7 @@ test "--help shows a window, and its example is true" with scenarios {
   })
 }
 
-test "a second --solid, --window or --prefer exits with 2" with scenarios {
-  with_tool(() => {
-    expect_wrong_option("--tiles --solid # --solid D", "--solid", "##D##\n")
-    expect_wrong_option("--tiles --window 0,0,2,1 --window=2,0,1,1", "--window", "##D##\n")
-    expect_wrong_option(
-      "--prefer vertical --cuts --prefer vertical",
-      "--prefer",
-      "0,0 4,0 4,3 0,3\n",
-    )
-  })
-}
-
-test "no option takes two values, whether the first is the same, different or bad" with scenarios {
+test "no option takes two values, whether the other is the same, different or bad" with scenarios {
   (option, value, other, bad) = each(
     ("--solid", "#", "D", "é"),
     ("--window", "0,0,2,1", "2,0,1,1", "0,0,0,0"),
@@ -653,21 +569,20 @@ test "no option takes two values, whether the first is the same, different or ba
   with_tool(() => {
     expect run_command("--tiles {second}", input: "##D##\n").exit_code == 0
     expect_wrong_option("{first} --tiles {second}", "{option} was given twice", "##D##\n")
+    expect_wrong_option("--tiles {second} {first}", "{option} was given twice", "##D##\n")
   })
+}
+
+test "--prefer can't be repeated for outlines either" with scenarios {
+  arguments = "--prefer vertical --cuts --prefer vertical"
+  with_tool(() => expect_wrong_option(arguments, "--prefer was given twice", "0,0 4,0 4,3 0,3\n"))
 }
 
 test "a flag may be repeated, and the CHARS of --solid may look like an option" with scenarios {
   stdout = """
     rectangle 0,0 2,1
 
-    pieces: 1
-    holes: 0
-    inward corners: 0
-    joining cuts found: 0
-    matched pairs: 0
-    joining cuts made: 0
-    single cuts: 0
-    minimum: 1 = 1 piece + 0 joining cuts + 0 single cuts - 0 holes
+    {counts(minimum: 1)}
 
     """
 
