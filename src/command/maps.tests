@@ -54,6 +54,8 @@ test "a bad or empty map exits with 1, and prints only the reason" with scenario
   with_tool(() => {
     expect run_command("--tiles", input: "####\n#.\t#\n\t###\n")
       == refusal("line 2, column 3: expected a space or a character from ! to ~")
+    expect run_command("--tiles", input: "\u{feff}##\r")
+      == refusal("line 1, column 3: expected a space or a character from ! to ~")
     expect run_command("--tiles", input: ". .\n") == refusal("the map has no tiles to cover")
   })
 }

@@ -21,10 +21,19 @@ test "a refusal shows the bytes that make a point only look right" with scenario
   })
 }
 
+test "a long word is cut short of a character that wouldn't fit" with scenarios {
+  start = "a".repeat(59)
+  with_tool(() => {
+    ended = run_command("", input: "{start}é,1\n")
+    expect ended.exit_code == 1 and ended.stdout == "" and ended.stderr.ends_with("'{start}...'\n")
+  })
+}
+
 test "an unknown option shows the bytes that make it only look right" with scenarios {
   stderr = `rectangles: unknown option "--cuts\xe2\x80\x8b". Did you mean --cuts? (see --help)`
+  arguments = each("--cuts\u{200b}", "--cuts\u{200b} --help")
   with_tool(() => {
-    expect run_command("--cuts\u{200b}") == CommandResult { exit_code: 2, stderr: "{stderr}\n" }
+    expect run_command(arguments) == CommandResult { exit_code: 2, stderr: "{stderr}\n" }
   })
 }
 
