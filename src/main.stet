@@ -2,63 +2,16 @@
 import cli
 import io
 import system
-import ./geometry { Direction }
 import ./layout { report_text, sections_text }
 import ./level { Level, has_bad_tile }
+import ./options { Options }
 import ./outlines { are_drawn }
 import ./partition { Partition, is_right }
-import ./quoting { visible }
 import ./report
 import ./sections { Section, are_sections, divide_each_kind, divide_merged, divides }
 import ./shape { Shape, has_fault, never_touch }
-import ./styles { Style, TileSize }
+import ./styles { Style }
 import ./syntax { has_any_tile, has_kind, lines_of }
-import ./windows { Window }
-
-// Divides a right-angled shape into the fewest rectangles. Each line of FILE, or of standard input,
-// is an outline such as "0,0 4,0 4,3 0,3". An outline inside another is a hole.
-//
-// With --tiles, each line is a row of a map, and each character a tile. A dot or a space is empty,
-// and every other character from ! to ~ is a kind of tile. The first tile covers 0,0 to 1,1, and y
-// grows down the file. This map has some water, walls and a door:
-//
-//     ~~##D##
-//     ~.#...#
-//     ..#####
-//
-// With --tiles --window 3,0,3,2, just the 3 by 2 tiles from 3,0 are covered: the door, and a wall
-// on each side of it. Points keep their place in the map, so the door is still "4,0 5,1".
-//
-data Options {
-  file: cli.FileOrDash?,
-  prefer: Direction = :horizontal,  // which way to cut, where that costs no rectangle
-  cuts: Bool,  // also list the joining cuts that are made, and the cuts matched with them
-  tiles: Bool,  // read a map, and divide each kind of tile separately
-  solid: cli.AnyText?,  // with --tiles, cover just these characters, as one shape
-  tile_size: TileSize?,  // with --tiles, multiply every x by W and y by H; one number sets both
-  window: Window?,  // with --tiles, cover just the W by H tiles whose first is at X,Y
-}
-  where tiles or solid is none, "--solid needs --tiles",
-    tiles or tile_size is none, "--tile-size needs --tiles",
-    tiles or window is none, "--window needs --tiles",
-    solid is not some(chars) or are_tiles(chars.text()),
-    "--solid takes one or more characters from ! to ~"
-
-fn are_tiles(text: Str) -> Bool {
-  not text.is_empty() and text.bytes.all(byte => byte is '!'..='~')
-}
-
-Options is cli.Cli {
-  file as "FILE",
-  prefer as "--prefer",
-  solid as "--solid CHARS",
-  tile_size as "--tile-size W,H",
-  window as "--window X,Y,W,H"
-}
-
-fn Options.style(self) -> Style {
-  Style { lists_cuts: @cuts, tile_size: @tile_size else TileSize {} }
-}
 
 const exit_refused: u8 = 1
 const exit_unreadable: u8 = 2
@@ -136,27 +89,15 @@ fn complain(exit_code: u8, message: Str) -> u8 {
   io.report(exit_code, "rectangles: {system.unquoted_line(message)}")
 }
 
-// std/cli quotes an unknown option with most characters as they are, and writes a byte that isn't
-// UTF-8 as \x{ff}. It escapes backslashes, so nothing else there has that form.
-fn with_visible_bytes(take error: cli.Error) -> cli.Error {
-  if error.reason is not :unknown_option { return error }
-  var message = visible("{error}")
-  for byte in 0x80..=0xff {
-    message = message.replace("\\x\{{byte.hex(2)}}", "\\x{byte.hex(2)}")
-  }
-
-  cli.invalid("rectangles", system.unquoted_line(message))
-}
-
 fn main() -> u8 {
   // Console can't say that output was lost, which would then pass for an internal error.
   claim Console.print never called and Console.line never called
   claim if result == 0 { io.with_stdout returned _ }
   claim if io.with_stdout failed _ { result == exit_output_lost }
 
-  options = cli.read<Options>("rectangles", reject_repeats: true, prints_help: false) catch e {
+  options = Options.read() catch e {
     if e.reason is :help { return write_output(e.help.map(line => "{line}\n").join("")) }
-    return cli.report(with_visible_bytes(e))
+    return cli.report(e)
   }
 
   run(options)

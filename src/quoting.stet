@@ -3,13 +3,21 @@
 const excerpt_bytes = 60
 
 // Writes each byte outside printable ASCII as \x and two hex digits.
-pub fn visible(bytes: [u8]) -> Text {
+fn visible(bytes: [u8]) -> Text {
   var shown = ""
   for byte in bytes {
     if byte is ' '..='~' { shown.push(byte) } else { shown.add("\\x{Int(byte).hex(2)}") }
   }
 
   shown
+}
+
+// Does the same for a message of std/cli's, which leaves most characters as they are, but has
+// written each byte that isn't UTF-8 in the form \x{ff}. A backslash that was typed is \x5c there,
+// so it can't begin such an escape.
+pub fn visible_message(message: Str) -> Text {
+  parts = message.split_text(`\x{`)
+  visible(parts[0] + parts[1..].map(part => `\x` + part.replace_first("}", "")).join(""))
 }
 
 // A file of the wrong kind may be one huge word, which would flood the terminal.

@@ -11,7 +11,6 @@ test "--help and -h print the whole help, and exit with 0" with scenarios {
   })
 }
 
-// The help would leave out a row that began with #.
 test "--help shows a map" with scenarios {
   with_tool(() => {
     expect run_command("--help").stdout.contains("\n~~##D##\n~.#...#\n..#####\n")

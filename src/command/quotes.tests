@@ -37,6 +37,14 @@ test "an unknown option shows the bytes that make it only look right" with scena
   })
 }
 
+test "an option's bytes that aren't UTF-8 can be told from an escape that was typed"
+    with scenarios {
+  option = system.decode_file_name(concat(["--", [0xff, 0x80], `}\x{ff}`]))
+  with_tool(() => {
+    expect run_command(shlex.join([option])).stderr.contains(`"--\xff\x80}\x5cx{ff}"`)
+  })
+}
+
 test "a file's name is shown as it's written" with scenarios {
   with_tool(() => {
     expect run_command("Åland").stderr == "rectangles: \"Åland\": no such file or folder\n"
