@@ -221,8 +221,9 @@ The proofs rely on Stet's standard library, and on these definitions, which are 
 | An input's lines, points and tiles | src/syntax.stet, and `are_drawn` in src/outlines.stet |
 | A window, and staying within it | `is_in_view` and `stay_within` in src/windows.stet |
 | Edges, cuts and rectangles | src/geometry.stet |
-| Touching, and a reason to refuse | `visits` and `has_fault` in src/shape.stet, and `is_refused` in src/main.stet |
+| Touching, and a reason to refuse | `visits` and `has_fault` in src/shape.stet, and `is_refused` in src/answers.stet |
 | The inside, inward corners and joining cuts | src/region.stet |
 | A right answer | `is_right` in src/partition.stet, and the definitions that it names |
 | A right answer for a map | `divides` and `are_sections` in src/sections.stet |
-| The report's text | src/layout.stet, and `Options.style` in src/main.stet |
+| A right run | src/answers.stet |
+| The report's text | src/layout.stet, and `Options.style` in src/options.stet |

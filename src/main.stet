@@ -2,16 +2,9 @@
 import cli
 import io
 import system
-import ./layout { report_text, sections_text }
-import ./level { Level, has_bad_tile }
+import ./answers { answers, is_refused }
+import ./dispatch { answer }
 import ./options { Options }
-import ./outlines { are_drawn }
-import ./partition { Partition, is_right }
-import ./report
-import ./sections { Section, are_sections, divide_each_kind, divide_merged, divides }
-import ./shape { Shape, has_fault, never_touch }
-import ./styles { Style }
-import ./syntax { has_any_tile, has_kind, lines_of }
 
 const exit_refused: u8 = 1
 const exit_unreadable: u8 = 2
@@ -24,64 +17,6 @@ fn read_input(file: cli.FileOrDash?) -> List<u8> {
   }
 
   io.reader_or_stdin(file?.path()).read_all()
-}
-
-spec fn answers(output: [u8], input: [u8], options: Options) -> Bool {
-  if options.tiles {
-    answers_map(output, input, options)
-  } else {
-    answers_outlines(output, input, options.style())
-  }
-}
-
-// The output is the report of a right partition of the shape that the input draws.
-spec fn answers_outlines(output: [u8], input: [u8], style: Style) -> Bool {
-  any shape: Shape, solved: Partition {
-    are_drawn(shape.outlines, lines_of(input))
-      and never_touch(shape.outlines)
-      and is_right(solved, shape)
-      and output == report_text(solved, style)
-  }
-}
-
-// The output is the report of a right partition of the merged kinds, or else of each kind.
-spec fn answers_map(output: [u8], input: [u8], options: Options) -> Bool {
-  lines = lines_of(input)
-  not is_refused(input, options) and match options.solid {
-    some(solid) => any solved: Partition {
-      divides(solved, lines, options.window, solid.text())
-        and output == report_text(solved, options.style())
-    }
-    none => any sections: List<Section> {
-      are_sections(sections, lines, options.window)
-        and output == sections_text(sections, options.style())
-    }
-  }
-}
-
-// A map is refused if it has a bad character anywhere, or nothing in view to cover.
-spec fn is_refused(input: [u8], options: Options) -> Bool {
-  lines = lines_of(input)
-  if not options.tiles { return has_fault(lines) }
-  has_bad_tile(lines) or match options.solid {
-    some(solid) => not has_any_tile(lines, options.window, solid.text())
-    none => every kind: u8 { not has_kind(lines, options.window, kind) }
-  }
-}
-
-fn answer(input: [u8], options: Options) -> Text {
-  claim if succeeds { answers(result, input, options) }
-  claim if fails { is_refused(input, options) }
-
-  if not options.tiles {
-    return report.render(Partition.of(Shape.read(input), options.prefer), options.style())
-  }
-
-  map = Level.read(input, options.window)
-  match options.solid {
-    some(solid) => report.render(divide_merged(map, solid.text(), options.prefer), options.style())
-    none => report.render_sections(divide_each_kind(map, options.prefer), options.style())
-  }
 }
 
 // Prints the message on standard error, with any control characters escaped, and returns the code.
