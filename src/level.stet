@@ -1,7 +1,7 @@
 // Reads a level, which is a map of tiles. Each line is a row, and each character a tile.
 import ./cover { layers }
 import ./geometry { Point, Rectangle, Square }
-import ./outlines { byte_order_mark }
+import ./lines { split_lines }
 import ./syntax { has_tile, is_bad_tile, lines_of, row_of }
 import ./windows { Window, is_in_view }
 
@@ -59,7 +59,7 @@ fn split_rows(input: [u8]) -> List<List<u8>> {
   spec lines = lines_of(input)
   claim result.size == lines.size and every y in 0..lines.size { result[y] == row_of(lines, y) }
 
-  var rows = (input.strip_prefix(byte_order_mark) else input).split('\n').map(line => copy line)
+  var rows = split_lines(input).map(line => copy line)
 
   // No LF follows the last row, so a CR at its end is a lone one.
   for y in 0..rows.size - 1 {

@@ -1,12 +1,11 @@
 // Reads outlines from text. Each line is one closed outline, such as `0,0 4,0 4,3 0,3`.
 import ./geometry { Edge, Point }
+import ./lines { HiddenBreak, find_hidden_break, split_lines }
 import ./quoting { excerpt }
 import ./syntax {
-  after, draws, has_inner_break, is_blank, is_in_break, is_one_line, is_right_angled, is_text,
-  is_valid, joins, lines_of, spells, spells_all,
+  after, draws, is_blank, is_one_line, is_right_angled, is_valid, joins, lines_of, spells,
+  spells_all,
 }
-
-pub const byte_order_mark = "\u{feff}"
 
 pub type Outline { pub readonly edges: List<Edge> }
   claim @edges.size >= 4
@@ -24,8 +23,7 @@ pub fn Outline.transposed(self) -> Outline {
 pub data BadLine { line: Int, problem: Problem }
 
 pub type Problem =
-  | stray_return
-  | stray_break(Text)
+  | hidden_break(HiddenBreak)
   | not_a_point(Text)
   | slanted(Point, Point)
   | too_few_corners
@@ -33,9 +31,7 @@ pub type Problem =
 pub BadLine is Shown {
   fn text(self) -> Text {
     reason = match @problem {
-      :stray_return => "a carriage return is inside the line; end each line with LF or CR LF"
-      :stray_break(line_break) =>
-        "the line break '{line_break}' is inside the line; end each line with LF or CR LF"
+      :hidden_break(hidden) => "{hidden}"
       :not_a_point(word) =>
         "expected a point such as 3,-4, in whole numbers that fit in 64 bits, but found '{word}'"
       :slanted(from, to) => "the edge from {from} to {to} is neither horizontal nor vertical"
@@ -67,7 +63,7 @@ pub fn read_outlines(input: [u8]) -> List<Outline> {
   claim if fails BadLine(bad) { is_first_bad_line(bad.line, lines) }
 
   var outlines = List<Outline>(), line = 0
-  for text in (input.strip_prefix(byte_order_mark) else input).split('\n') {
+  for text in split_lines(input) {
     invariant 0 <= line <= lines.size and _rest.remaining() == lines[line..]
     invariant every earlier in lines[..line] { is_valid(earlier) }
     invariant are_drawn(outlines, lines[..line])
@@ -92,56 +88,13 @@ fn read_line(text: [u8], line: Int) -> Outline? {
 
   claim if fails BadLine(bad) { bad.line == line }
 
-  if text.trim().has('\r') { fail BadLine { line, problem: :stray_return } }
-  if find_inner_break(text) is some(line_break) {
-    fail BadLine { line, problem: :stray_break(excerpt(line_break)) }
+  if find_hidden_break(text) is some(hidden) {
+    fail BadLine { line, problem: :hidden_break(hidden) }
   }
 
   points = read_points(text, line)
 
   if points.is_empty() { none } else { Outline.through(points, line) }
-}
-
-// Returns a line break, other than a CR, that has text on both sides of it.
-fn find_inner_break(text: [u8]) -> [u8]? {
-  claim (result is not none) == has_inner_break(text)
-
-  var has_text = false, found: [u8]? = none, at = 0
-  while at < text.size {
-    invariant is_in_break(text, at) == (break_size(text[at..]) > 0)  // It never stops inside one.
-    invariant has_text == any i in 0..at { is_text(text, i) }
-    invariant (found is not none) == any i in 0..at {
-      is_in_break(text, i) and any j in 0..i { is_text(text, j) }
-    }
-
-    invariant every i in 0..at {
-      if is_in_break(text, i) and any j in 0..i { is_text(text, j) } {
-        every j in i..at { not is_text(text, j) }
-      }
-    }
-
-    size = break_size(text[at..])
-    if size > 0 {
-      if has_text { found = text[at..at + size] }
-    } else if not text[at].is_space() {
-      if found is not none { return found }
-      has_text = true
-    }
-
-    at += max(size, 1)
-  }
-
-  none
-}
-
-// The size of the line break that the text begins with, or 0 if there's none.
-fn break_size(text: [u8]) -> Int {
-  match text {
-    [0x0b | 0x0c, ..] => 1              // a vertical tab or a form feed
-    [0xc2, 0x85, ..] => 2               // U+0085
-    [0xe2, 0x80, 0xa8 | 0xa9, ..] => 3  // U+2028 or U+2029
-    else => 0
-  }
 }
 
 fn read_points(text: [u8], line: Int) -> List<Point> {

@@ -8,30 +8,32 @@ pub spec fn lines_of(input: [u8]) -> [[u8]] {
   (if input.starts_with(byte_order_mark) { input[3..] } else { input }).parts('\n')
 }
 
-// Many programs end a line at a CR or at one of Unicode's other breaks, so text on both sides of
-// one isn't surely a single line.
+// These are the line breaks that don't end a line: a CR, and the five others that Unicode has.
+pub spec type BreakKind = carriage_return | other
+
 pub spec fn is_one_line(line: [u8]) -> Bool {
-  not has_inner_return(line) and not has_inner_break(line)
+  not has_hidden_break(line, :carriage_return) and not has_hidden_break(line, :other)
 }
 
-spec fn has_inner_return(line: [u8]) -> Bool {
+// A break of this kind has text on both sides of it.
+pub spec fn has_hidden_break(line: [u8], kind: BreakKind) -> Bool {
   any at in 0..line.size {
-    line[at] == '\r'
-      and (any i in 0..at { not line[i].is_space() })
-      and any i in at..line.size { not line[i].is_space() }
+    (if kind is :carriage_return { line[at] == '\r' } else { is_in_other_break(line, at) })
+      and (any i in 0..at { is_text(line, i, kind) })
+      and any i in at..line.size { is_text(line, i, kind) }
   }
 }
 
-pub spec fn has_inner_break(line: [u8]) -> Bool {
-  any at in 0..line.size {
-    is_in_break(line, at)
-      and (any i in 0..at { is_text(line, i) })
-      and any i in at..line.size { is_text(line, i) }
-  }
+// White space is never text. The other breaks aren't text beside each other, but they are beside a
+// CR. So a comment may end with two U+2028s, but not with a CR and then a U+2028.
+pub spec fn is_text(line: [u8], at: Int, beside: BreakKind) -> Bool {
+  line.get(at) is some(byte)
+    and not byte.is_space()
+    and (beside is :carriage_return or not is_in_other_break(line, at))
 }
 
 // The byte at this position is part of a line break, other than a CR or an LF.
-pub spec fn is_in_break(line: [u8], at: Int) -> Bool {
+pub spec fn is_in_other_break(line: [u8], at: Int) -> Bool {
   is_part_of("\u{b}", line, at)
     or is_part_of("\u{c}", line, at)
     or is_part_of("\u{85}", line, at)
@@ -43,11 +45,6 @@ spec fn is_part_of(character: [u8], line: [u8], at: Int) -> Bool {
   any i in 0..character.size {
     0 <= at - i < line.size and line[at - i..].starts_with(character)
   }
-}
-
-// A break isn't text itself, so a comment may end with several.
-pub spec fn is_text(line: [u8], at: Int) -> Bool {
-  line.get(at) is some(byte) and not byte.is_space() and not is_in_break(line, at)
 }
 
 // A comment runs from # to the end of its line.
