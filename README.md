@@ -112,7 +112,7 @@ line and column. A map with no tiles to cover is refused too.
 ### One window of a map
 `--window X,Y,W,H` covers just the W by H tiles whose first is at X,Y. The four numbers are in tiles,
 even with `--tile-size`. X and Y are whole numbers from 0 to 1000000, and W and H from 1 to 1000000.
-No rectangle reaches outside the window, and points keep their place in the level. This is the room's
+No rectangle reaches outside the window, and points keep their place in the map. This is the room's
 top right corner:
 
     $ ./rectangles --tiles --solid '#D' --window 2,0,3,2 examples/room.txt

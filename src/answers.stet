@@ -1,7 +1,6 @@
 // What the claims mean by a right run: the output that answers an input, and the inputs that are
 // refused. None of this is built.
 import ./layout { report_text, sections_text }
-import ./level { has_bad_tile }
 import ./options { Options }
 import ./outlines { are_drawn }
 import ./partition { Partition, is_right }
@@ -9,6 +8,7 @@ import ./sections { Section, are_sections, divides }
 import ./shape { Shape, has_fault, never_touch }
 import ./styles { Style }
 import ./syntax { has_any_tile, has_kind, lines_of }
+import ./tile_map { has_bad_tile }
 
 pub spec fn answers(output: [u8], input: [u8], options: Options) -> Bool {
   if options.tiles {

@@ -7,6 +7,7 @@
 import ./certificate
 import ./corners
 import ./cover
+import ./cutting
 import ./geometry { Cut, Direction, Point, Rectangle }
 import ./matching { Choice }
 import ./minimum
@@ -14,7 +15,6 @@ import ./nesting
 import ./region
 import ./shape { Shape }
 import ./survey { Survey, lists_horizontal_cuts }
-import ./tiling
 
 pub data Partition {
   rectangles: List<Rectangle>,  // These are in order of their low corners, by y and then x.
@@ -106,7 +106,7 @@ fn solve(rows: Survey, columns: Survey) -> Plan {
   choices = matching.choose_cuts(transposed(columns.cuts), rows.cuts)
   made = choices.map(choice => choice.made)
   Plan {
-    rectangles: tiling.tile(rows.ledges, made.filter(cut => cut.low.x == cut.high.x)),
+    rectangles: cutting.cut_up(rows.ledges, made.filter(cut => cut.low.x == cut.high.x)),
     choices: choices.sorted_by(choice => (choice.made.low.y, choice.made.low.x)),
   }
 }

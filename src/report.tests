@@ -1,15 +1,15 @@
-// These tests compare what's printed with the model in tile_maps.tests.
+// These tests compare what's printed with the model in model.tests.
 import random
 import ./geometry { Direction }
 import ./grids { Grid }
-import ./level { Level }
+import ./model { ModelMap }
 import ./shape { Shape, Touch }
-import ./tile_maps { TileMap }
+import ./tile_map { TileMap }
 import ./tracing
 
 // Writes the outlines in any order, each from any point and in either direction. An outline keeps
 // none, some or all of the points between its corners.
-fn write_input(map: TileMap, grid: Grid, edit rng: random.Rng) -> Text {
+fn write_input(map: ModelMap, grid: Grid, edit rng: random.Rng) -> Text {
   var lines = List<Text>()
   for outline in map.outlines() {
     share_kept = F64(rng.below(3)) / 2.0
@@ -49,7 +49,7 @@ fn numbers(text: Str) -> List<Int> {
 
 fn count_of(output: Str, label: Str) -> Int { numbers(lines_after(output, "{label}: ")[0])[0] }
 
-fn expect_exact_cover(map: TileMap, output: Str) {
+fn expect_exact_cover(map: ModelMap, output: Str) {
   rectangles = lines_after(output, "rectangle ").map(line => numbers(line))
   expect rectangles.size == count_of(output, "minimum")
   for y in -1..=map.height {
@@ -60,7 +60,7 @@ fn expect_exact_cover(map: TileMap, output: Str) {
   }
 }
 
-fn expect_true_counts(map: TileMap, output: Str) {
+fn expect_true_counts(map: ModelMap, output: Str) {
   (made, single) = (count_of(output, "joining cuts made"), count_of(output, "single cuts"))
   expect count_of(output, "pieces") == map.pieces()
   expect count_of(output, "holes") == map.holes()
@@ -72,7 +72,7 @@ fn expect_true_counts(map: TileMap, output: Str) {
     == [map.pieces() + made + single - map.holes(), map.pieces(), made, single, map.holes()]
 }
 
-fn expect_every_cut_listed(map: TileMap, output: Str) {
+fn expect_every_cut_listed(map: ModelMap, output: Str) {
   choices = lines_after(output, "cut ")
   listed = choices.flat_map(line => line.split_text(" instead of ").map(cut => "{cut}"))
   expect listed.sorted() == map.joining_cuts().sorted()
@@ -81,7 +81,7 @@ fn expect_every_cut_listed(map: TileMap, output: Str) {
 
 // The rectangles are split all along each cut that's listed as made. Any other split is a single
 // cut, so it has to run in the preferred direction.
-fn expect_cuts_made(map: TileMap, output: Str, preferred: Direction) {
+fn expect_cuts_made(map: ModelMap, output: Str, preferred: Direction) {
   rectangles = lines_after(output, "rectangle ").map(line => numbers(line))
   made = lines_after(output, "cut ").map(line => numbers(line))
   for y in 0..map.height {
@@ -105,7 +105,7 @@ fn expect_in_order(lines: [Text]) {
   expect lines.map(line => numbers(line)).is_sorted_by(ends => (ends[1], ends[0]))
 }
 
-fn expect_right(map: TileMap, output: Str, preferred: Direction, fewest: Int) {
+fn expect_right(map: ModelMap, output: Str, preferred: Direction, fewest: Int) {
   expect_exact_cover(map, output)
   expect_true_counts(map, output)
   expect_every_cut_listed(map, output)
@@ -115,7 +115,7 @@ fn expect_right(map: TileMap, output: Str, preferred: Direction, fewest: Int) {
   expect count_of(output, "minimum") == fewest
 }
 
-fn expect_model_agrees(map: TileMap, grid: Grid, edit rng: random.Rng) {
+fn expect_model_agrees(map: ModelMap, grid: Grid, edit rng: random.Rng) {
   fewest = map.fewest_rectangles()
   for preferred in Direction.all {
     output = grid.in_tiles(output_for(write_input(map, grid, edit rng), preferred))
@@ -124,9 +124,9 @@ fn expect_model_agrees(map: TileMap, grid: Grid, edit rng: random.Rng) {
 }
 
 // Gives the map as tiles. If its outlines would be accepted, they have to get the same report.
-fn expect_right_as_tiles(map: TileMap, edit rng: random.Rng) {
+fn expect_right_as_tiles(map: ModelMap, edit rng: random.Rng) {
   fewest = map.fewest_rectangles()
-  shape = tracing.trace_shape(Level.read(map.drawing()), "#") else panic("a map has a tile")
+  shape = tracing.trace_shape(TileMap.read(map.drawing()), "#") else panic("a map has a tile")
   for preferred in Direction.all {
     output = render(Partition.of(shape, preferred), Style { lists_cuts: true })
     expect_right(map, output, preferred, fewest)
@@ -141,7 +141,7 @@ test "every 4 by 4 map gets the fewest rectangles, or is refused for touching" {
   set_time_limit(120s)
   var rng = random.new(1)
   for bits in 1..(1 << 16) {
-    map = TileMap.filled_by(4, 4, (x, y) => ((bits >> (4 * y + x)) & 1) == 1)
+    map = ModelMap.filled_by(4, 4, (x, y) => ((bits >> (4 * y + x)) & 1) == 1)
     for grid in [Grid.unit(4, 4), Grid.random(edit rng, 4, 4)] {
       if map.is_pinched() {
         expect Shape.read(write_input(map, grid, edit rng)) fails Touch { .. }
@@ -155,14 +155,14 @@ test "every 4 by 4 map gets the fewest rectangles, or is refused for touching" {
 test "random maps get the fewest rectangles" (seed: u32) {
   set_time_limit(120s)
   var rng = random.new(seed)
-  map = TileMap.random(edit rng, rng.between(5, 9), rng.between(5, 14))
+  map = ModelMap.random(edit rng, rng.between(5, 9), rng.between(5, 14))
   expect_model_agrees(map, Grid.unit(map.width, map.height), edit rng)
   expect_model_agrees(map, Grid.random(edit rng, map.width, map.height), edit rng)
 }
 
 test "the answer doesn't depend on how the outlines are written" (seed: u32, preferred: Direction) {
   var rng = random.new(seed)
-  map = TileMap.random(edit rng, 12, 12)
+  map = ModelMap.random(edit rng, 12, 12)
   grid = Grid.random(edit rng, 12, 12)
   first = output_for(write_input(map, grid, edit rng), preferred)
   expect output_for(write_input(map, grid, edit rng), preferred) == first
@@ -172,7 +172,7 @@ test "every 4 by 4 map that's given as tiles gets the fewest rectangles" {
   set_time_limit(120s)
   var rng = random.new(1)
   for bits in 1..(1 << 16) {
-    map = TileMap.filled_by(4, 4, (x, y) => ((bits >> (4 * y + x)) & 1) == 1)
+    map = ModelMap.filled_by(4, 4, (x, y) => ((bits >> (4 * y + x)) & 1) == 1)
     expect_right_as_tiles(map, edit rng)
   }
 }
@@ -181,6 +181,6 @@ test "random maps that are given as tiles get the fewest rectangles" (seed: u32)
   set_time_limit(120s)
   var rng = random.new(seed)
   (width, height) = (rng.between(5, 9), rng.between(5, 14))
-  expect_right_as_tiles(TileMap.noise(edit rng, width, height), edit rng)
-  expect_right_as_tiles(TileMap.random(edit rng, width, height), edit rng)
+  expect_right_as_tiles(ModelMap.noise(edit rng, width, height), edit rng)
+  expect_right_as_tiles(ModelMap.random(edit rng, width, height), edit rng)
 }

@@ -1,11 +1,11 @@
-// Divides a level's tiles into the fewest rectangles. Unless kinds are merged, each has its own
+// Divides a map's tiles into the fewest rectangles. Unless kinds are merged, each has its own
 // section of the report.
 import ./cover { layers }
 import ./geometry { Direction, Point, Rectangle }
-import ./level { Level }
 import ./partition { Partition, is_right }
 import ./shape { Shape }
 import ./syntax { has_any_tile, has_kind, has_tile }
+import ./tile_map { TileMap }
 import ./tracing { is_traced, trace_shape }
 import ./windows { Window, is_in_view, stay_within }
 
@@ -38,13 +38,13 @@ pub spec fn are_sections(sections: [Section], lines: [[u8]], window: Window?) ->
     and every section in sections { divides(section.partition, lines, window, [section.kind]) }
 }
 
-// Treats the kinds as one shape. Returns none if the level has none of them.
-fn divide(level: Level, kinds: [u8], preferred: Direction) -> Partition? {
-  claim (result is not none) == has_any_tile(level.lines, level.window, kinds)
-  claim if result is some(partition) { divides(partition, level.lines, level.window, kinds) }
+// Treats the kinds as one shape. Returns none if the map has none of them.
+fn divide(map: TileMap, kinds: [u8], preferred: Direction) -> Partition? {
+  claim (result is not none) == has_any_tile(map.lines, map.window, kinds)
+  claim if result is some(partition) { divides(partition, map.lines, map.window, kinds) }
 
-  partition = Partition.of(try trace_shape(level, kinds), preferred)
-  proof cover_stays_within(partition.rectangles, level.window)
+  partition = Partition.of(try trace_shape(map, kinds), preferred)
+  proof cover_stays_within(partition.rectangles, map.window)
   partition
 }
 
@@ -62,37 +62,37 @@ proof fn cover_stays_within(rectangles: [Rectangle], window: Window?) {
   }
 }
 
-pub fn divide_merged(level: Level, kinds: [u8], preferred: Direction) -> Partition {
-  claim succeeds == has_any_tile(level.lines, level.window, kinds)
-  claim if succeeds { divides(result, level.lines, level.window, kinds) }
+pub fn divide_merged(map: TileMap, kinds: [u8], preferred: Direction) -> Partition {
+  claim succeeds == has_any_tile(map.lines, map.window, kinds)
+  claim if succeeds { divides(result, map.lines, map.window, kinds) }
 
-  divide(level, kinds, preferred) else fail NoTiles {}
+  divide(map, kinds, preferred) else fail NoTiles {}
 }
 
-pub fn divide_each_kind(level: Level, preferred: Direction) -> List<Section> {
-  claim succeeds == any kind: u8 { has_kind(level.lines, level.window, kind) }
-  claim if succeeds { are_sections(result, level.lines, level.window) }
+pub fn divide_each_kind(map: TileMap, preferred: Direction) -> List<Section> {
+  claim succeeds == any kind: u8 { has_kind(map.lines, map.window, kind) }
+  claim if succeeds { are_sections(result, map.lines, map.window) }
 
   var sections = List<Section>()
   for kind in u8('!')..=u8('~') {
     // These are `are_sections`, for the kinds before this one.
     invariant every other: u8 {
-      (other < kind and has_kind(level.lines, level.window, other))
+      (other < kind and has_kind(map.lines, map.window, other))
         == any section in sections { section.kind == other }
     }
 
     invariant every section in sections { section.kind < kind }
     invariant every i in 1..sections.size { sections[i - 1].kind < sections[i].kind }
     invariant every section in sections {
-      divides(section.partition, level.lines, level.window, [section.kind])
+      divides(section.partition, map.lines, map.window, [section.kind])
     }
 
-    if kind != '.' and divide(level, [kind], preferred) is some(partition) {
+    if kind != '.' and divide(map, [kind], preferred) is some(partition) {
       sections.push(Section { kind, partition })
     }
   }
 
   if sections.is_empty() { fail NoTiles {} }
-  prove has_kind(level.lines, level.window, sections[0].kind)
+  prove has_kind(map.lines, map.window, sections[0].kind)
   sections
 }

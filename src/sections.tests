@@ -1,16 +1,16 @@
 import random
-import ./tile_maps { TileMap }
+import ./model { ModelMap }
 
 test "every character from ! to ~ but the dot is a kind, and they come in ASCII order" {
   characters = List.filled_by(95, i => u8(32 + i))
   kinds =
-    divide_each_kind(Level.read(characters.reversed()), :horizontal).map(section => section.kind)
+    divide_each_kind(TileMap.read(characters.reversed()), :horizontal).map(section => section.kind)
   expect kinds == characters.filter(character => character != ' ' and character != '.')
 }
 
 test "a map with only dots, spaces and blank lines has no tiles" {
-  level = Level.read(each("", "\n\r\n", ". .\n ", "\u{feff}"))
-  expect divide_each_kind(level, :horizontal) fails NoTiles {}
+  map = TileMap.read(each("", "\n\r\n", ". .\n ", "\u{feff}"))
+  expect divide_each_kind(map, :horizontal) fails NoTiles {}
 }
 
 // The rows have different lengths, and the first begins with a wall.
@@ -23,8 +23,8 @@ fn random_rows(edit rng: random.Rng) -> List<List<u8>> {
 
 // Draws just these kinds, as walls. report.tests compares such maps with the model.
 fn divided_alone(rows: [List<u8>], kinds: [u8], preferred: Direction) -> Partition? {
-  map = TileMap.filled_by(9, 8, (x, y) => x < rows[y].size and kinds.has(rows[y][x]))
-  divide(Level.read(map.drawing()), "#", preferred)
+  map = ModelMap.filled_by(9, 8, (x, y) => x < rows[y].size and kinds.has(rows[y][x]))
+  divide(TileMap.read(map.drawing()), "#", preferred)
 }
 
 test "each kind is divided as if the rest were empty" (seed: u32, preferred: Direction) {
@@ -34,14 +34,14 @@ test "each kind is divided as if the rest were empty" (seed: u32, preferred: Dir
     divided_alone(rows, [kind], preferred).map(partition => Section { kind, partition })
   })
 
-  expect divide_each_kind(Level.read(rows.join("\n")), preferred) == expected
+  expect divide_each_kind(TileMap.read(rows.join("\n")), preferred) == expected
 }
 
 test "merged kinds are divided as if they were one" (seed: u32, preferred: Direction) {
   var rng = random.new(seed)
   rows = random_rows(edit rng)
   for kinds in ["#", "D#X#", "#~.", ".D~#"] {
-    expect divide_merged(Level.read(rows.join("\n")), kinds, preferred)
+    expect divide_merged(TileMap.read(rows.join("\n")), kinds, preferred)
       == divided_alone(rows, kinds, preferred)
   }
 }
@@ -63,7 +63,7 @@ test "a window is divided as if the rest were empty" (seed: u32, preferred: Dire
   (width, height) = (1 + rng.below(9), 1 + rng.below(9))
   window = Window { x: rng.below(6), y: rng.below(9), width, height }
   (windowed, blanked) =
-    (Level.read(rows.join("\n"), window), Level.read(blanked_outside(rows, window)))
+    (TileMap.read(rows.join("\n"), window), TileMap.read(blanked_outside(rows, window)))
   for kinds in ["#", "~", "D#", "#~."] {
     expect divide(windowed, kinds, preferred) == divide(blanked, kinds, preferred)
   }

@@ -1,11 +1,10 @@
 // The choices that change how a partition is printed.
+import ./lengths { Length, read_length }
 
 pub data Style { lists_cuts: Bool = false, tile_size: TileSize = TileSize {} }
 
 // Every printed x is multiplied by the width, and every y by the height.
 pub data TileSize { width: Length = 1, height: Length = 1 }
-
-pub type Length = Int where 1 <= it <= 1_000_000
 
 pub TileSize is Shown {
   fn text(self) -> Text { "{@width},{@height}" }
@@ -19,5 +18,3 @@ pub TileSize is FromText {
     TileSize { width: try read_length(width), height: try read_length(height else width) }
   }
 }
-
-pub fn read_length(text: Str) -> Length? { Length.of(try text.parse_digits(10)) }

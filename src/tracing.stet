@@ -1,14 +1,14 @@
-// Traces the outlines round a level's tiles.
+// Traces the outlines round a map's tiles.
 //
 // Where two tiles meet only at a corner, an outline keeps to the tile that it's on. So it parts the
 // tiles and joins the gaps, and there's one outline for each piece and one for each hole.
 import ./cover
 import ./geometry { Point }
-import ./level { Level }
 import ./outlines { Outline }
 import ./region { is_inside }
 import ./shape { Shape }
 import ./syntax { has_any_tile, has_tile }
+import ./tile_map { TileMap }
 import ./windows { Window }
 
 // The shape is just the tiles of these kinds.
@@ -18,19 +18,19 @@ pub spec fn is_traced(shape: Shape, lines: [[u8]], window: Window?, kinds: [u8])
   }
 }
 
-// Returns none if the level has no tile of these kinds.
-pub fn trace_shape(level: Level, kinds: [u8]) -> Shape? {
-  claim (result is not none) == has_any_tile(level.lines, level.window, kinds)
-  claim if result is some(shape) { is_traced(shape, level.lines, level.window, kinds) }
+// Returns none if the map has no tile of these kinds.
+pub fn trace_shape(map: TileMap, kinds: [u8]) -> Shape? {
+  claim (result is not none) == has_any_tile(map.lines, map.window, kinds)
+  claim if result is some(shape) { is_traced(shape, map.lines, map.window, kinds) }
 
-  runs = level.runs(kinds)
+  runs = map.runs(kinds)
   if runs.is_empty() { return none }
 
   // Every outline goes along the left end of some run.
   var shape = Shape { outlines: [] }, left_ends = Set<Point>()
   for run in runs {
     if not left_ends.has(run.low) {
-      shape.outlines.push(trace_outline(level, kinds, run.low, edit left_ends))
+      shape.outlines.push(trace_outline(map, kinds, run.low, edit left_ends))
     }
   }
 
@@ -40,12 +40,12 @@ pub fn trace_shape(level: Level, kinds: [u8]) -> Shape? {
 
 // Walks on from the left side of a tile until it's back there. It adds each tile whose left side it
 // goes along to `left_ends`.
-fn trace_outline(level: Level, kinds: [u8], tile: Point, edit left_ends: Set<Point>) -> Outline {
+fn trace_outline(map: TileMap, kinds: [u8], tile: Point, edit left_ends: Set<Point>) -> Outline {
   first = Step { tile, dx: 0, dy: 1 }
   var corners = List<Point>(), step = first
   loop {
     if step.dy == 1 { left_ends.add(step.tile) }
-    next = step.next(level, kinds)
+    next = step.next(map, kinds)
     if next.dx != step.dx { corners.push(next.start()) }
     if next == first { break }
     step = next
@@ -62,12 +62,12 @@ fn Step.start(self) -> Point {
 }
 
 // Turns an outward corner, goes straight on, or turns an inward corner.
-fn Step.next(self, level: Level, kinds: [u8]) -> Step {
+fn Step.next(self, map: TileMap, kinds: [u8]) -> Step {
   ahead = Point { x: @tile.x + @dx, y: @tile.y + @dy }
   past_gap = Point { x: ahead.x - @dy, y: ahead.y + @dx }
-  if not level.has(kinds, ahead.x, ahead.y) {
+  if not map.has(kinds, ahead.x, ahead.y) {
     Step { tile: @tile, dx: @dy, dy: -@dx }
-  } else if not level.has(kinds, past_gap.x, past_gap.y) {
+  } else if not map.has(kinds, past_gap.x, past_gap.y) {
     Step { ..self, tile: ahead }
   } else {
     Step { tile: past_gap, dx: -@dy, dy: @dx }

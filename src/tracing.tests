@@ -1,5 +1,5 @@
 fn traced(input: Str) -> Text {
-  shape = trace_shape(Level.read(input), "#D") else return "nothing"
+  shape = trace_shape(TileMap.read(input), "#D") else return "nothing"
   shape.outlines.map(outline => outline.edges.map(edge => "{edge.from}").join(" ")).join("; ")
 }
 

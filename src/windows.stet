@@ -1,6 +1,6 @@
 // A window picks out part of a tile map.
 import ./geometry { Rectangle }
-import ./styles { Length, read_length }
+import ./lengths { Length, read_length }
 
 // The first tile is at x,y. All four numbers are in tiles, whatever size those are printed at.
 pub data Window { x: Offset, y: Offset, width: Length, height: Length }

@@ -1,4 +1,4 @@
-// Reads a level, which is a map of tiles. Each line is a row, and each character a tile.
+// Reads a map of tiles. Each line is a row, and each character a tile.
 import ./cover { layers }
 import ./geometry { Point, Rectangle, Square }
 import ./lines { split_lines }
@@ -8,7 +8,7 @@ import ./windows { Window, is_in_view }
 // Rows keep the lengths that they were written with, so a ragged map takes no more room than its
 // text. Any tiles outside the window count as empty. `lines` are the input's, which only claims
 // use.
-pub type Level {
+pub type TileMap {
   rows: List<List<u8>>,
   pub readonly window: Window?,
   pub readonly lines: ProofOnly<List<List<u8>>>,
@@ -35,7 +35,7 @@ spec fn is_first_bad_tile(lines: [[u8]], x: Int, y: Int) -> Bool {
 }
 
 // A bad character is refused even if it's outside the window.
-pub fn Level.read(input: [u8], window: Window? = none) -> Level {
+pub fn TileMap.read(input: [u8], window: Window? = none) -> TileMap {
   spec lines = lines_of(input)
   claim if succeeds {
     result.lines == lines and result.window == window and not has_bad_tile(lines)
@@ -52,7 +52,7 @@ pub fn Level.read(input: [u8], window: Window? = none) -> Level {
     }
   }
 
-  Level { rows, window, lines: proof_only(lines) }
+  TileMap { rows, window, lines: proof_only(lines) }
 }
 
 fn split_rows(input: [u8]) -> List<List<u8>> {
@@ -70,7 +70,7 @@ fn split_rows(input: [u8]) -> List<List<u8>> {
 }
 
 // Returns where the part of row y that's in view starts and ends. It may be empty.
-fn Level.columns_in_view(self, y: Int) -> (Int, Int) {
+fn TileMap.columns_in_view(self, y: Int) -> (Int, Int) {
   claim 0 <= result.0 <= result.1
   claim every x: Int {
     (result.0 <= x < result.1) == (0 <= x < row_of(@lines, y).size and is_in_view(@window, x, y))
@@ -83,13 +83,13 @@ fn Level.columns_in_view(self, y: Int) -> (Int, Int) {
 }
 
 // Whether there's a tile of one of these kinds at x,y, which may be off the map.
-pub fn Level.has(self, kinds: [u8], x: Int, y: Int) -> Bool {
+pub fn TileMap.has(self, kinds: [u8], x: Int, y: Int) -> Bool {
   (start, end) = @columns_in_view(y)
   start <= x < end and kinds.has(@rows[y][x])
 }
 
 // Returns each unbroken run of these kinds along a row, in order of y and then x.
-pub fn Level.runs(self, kinds: [u8]) -> List<Rectangle> {
+pub fn TileMap.runs(self, kinds: [u8]) -> List<Rectangle> {
   claim every tile: Point {
     layers(result, tile) == Int(has_tile(@lines, @window, kinds, tile.x, tile.y))
   }

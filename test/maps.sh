@@ -1,8 +1,8 @@
 #!/bin/sh
-# Runs levels of a million tiles through the built program, $PROGRAM.
+# Runs maps of a million tiles through the built program, $PROGRAM.
 set -eu
 
-# Draws a 1,000 by 1,000 level. The argument gives each tile's ASCII code from x, y and `random`.
+# Draws a 1,000 by 1,000 map. The argument gives each tile's ASCII code from x, y and `random`.
 draw() {
   awk 'BEGIN {
     random = 1
@@ -45,7 +45,7 @@ for x in 0 600; do
   done
 done
 
-# A checkerboard has the most corners that a level can, and tiles meet at them all.
+# A checkerboard has the most corners that a map can, and tiles meet at them all.
 draw '65 + (x + y) % 2' > board
 "$PROGRAM" --tiles board > out
 expect_line 'minimum: 500000 = 500000 pieces + 0 joining cuts + 0 single cuts - 0 holes'

@@ -8,7 +8,7 @@ import ./geometry { Cut, Point, Rectangle }
 import ./survey { Corner, Ledge }
 
 // Returns the rectangles in no particular order. The ledges have to be in a survey's order.
-pub fn tile(ledges: [Ledge], vertical_cuts: [Cut]) -> List<Rectangle> {
+pub fn cut_up(ledges: [Ledge], vertical_cuts: [Cut]) -> List<Rectangle> {
   cut_ends = Set.of(vertical_cuts.map(cut => cut.low) + vertical_cuts.map(cut => cut.high))
   var sweep = Sweep {}
   for ledge in ledges {

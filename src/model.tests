@@ -1,9 +1,9 @@
 // A slow model of the spec, for shapes that are made of square tiles. It calls none of the program.
 import random
 
-pub type TileMap { pub readonly width: Int, pub readonly height: Int, solid: Set<(Int, Int)> }
+pub type ModelMap { pub readonly width: Int, pub readonly height: Int, solid: Set<(Int, Int)> }
 
-pub fn TileMap.filled_by(width: Int, height: Int, is_solid: fn(Int, Int) -> Bool) -> TileMap {
+pub fn ModelMap.filled_by(width: Int, height: Int, is_solid: fn(Int, Int) -> Bool) -> ModelMap {
   var solid = Set<(Int, Int)>()
   for y in 0..height {
     for x in 0..width {
@@ -11,12 +11,12 @@ pub fn TileMap.filled_by(width: Int, height: Int, is_solid: fn(Int, Int) -> Bool
     }
   }
 
-  TileMap { width, height, solid }
+  ModelMap { width, height, solid }
 }
 
 // Makes a map in which no tiles meet only at a corner, by flipping random tiles of a solid one.
-pub fn TileMap.random(edit rng: random.Rng, width: Int, height: Int) -> TileMap {
-  var map = TileMap.filled_by(width, height, (_, _) => true)
+pub fn ModelMap.random(edit rng: random.Rng, width: Int, height: Int) -> ModelMap {
+  var map = ModelMap.filled_by(width, height, (_, _) => true)
   for _ in 0..rng.below(width * height) {
     (x, y) = (rng.below(width), rng.below(height))
     map.flip(x, y)
@@ -27,12 +27,12 @@ pub fn TileMap.random(edit rng: random.Rng, width: Int, height: Int) -> TileMap 
 }
 
 // Makes a map of scattered tiles, which often meet only at a corner. It always has one at 0,0.
-pub fn TileMap.noise(edit rng: random.Rng, width: Int, height: Int) -> TileMap {
+pub fn ModelMap.noise(edit rng: random.Rng, width: Int, height: Int) -> ModelMap {
   share_solid = F64(rng.between(40, 95)) / 100.0
-  TileMap.filled_by(width, height, (x, y) => (x, y) == (0, 0) or rng.chance(share_solid))
+  ModelMap.filled_by(width, height, (x, y) => (x, y) == (0, 0) or rng.chance(share_solid))
 }
 
-pub fn TileMap.drawing(self) -> Text {
+pub fn ModelMap.drawing(self) -> Text {
   var text = ""
   for y in 0..@height {
     for x in 0..@width {
@@ -45,15 +45,15 @@ pub fn TileMap.drawing(self) -> Text {
   text
 }
 
-fn TileMap.flip(edit self, x: Int, y: Int) {
+fn ModelMap.flip(edit self, x: Int, y: Int) {
   if not @solid.add((x, y)) { _ = @solid.swap_remove((x, y)) }
 }
 
-pub fn TileMap.has(self, x: Int, y: Int) -> Bool { @solid.has((x, y)) }
-pub fn TileMap.is_empty(self) -> Bool { @solid.is_empty() }
+pub fn ModelMap.has(self, x: Int, y: Int) -> Bool { @solid.has((x, y)) }
+pub fn ModelMap.is_empty(self) -> Bool { @solid.is_empty() }
 
 // Whether two tiles meet at just a corner, so that the outlines touch there.
-pub fn TileMap.is_pinched(self) -> Bool {
+pub fn ModelMap.is_pinched(self) -> Bool {
   @solid.any(
     ((x, y)) => [-1, 1].any(
       dx => @has(x + dx, y + 1) and not @has(x + dx, y) and not @has(x, y + 1)
@@ -62,7 +62,7 @@ pub fn TileMap.is_pinched(self) -> Bool {
 }
 
 // Returns the outlines, as the grid points along each.
-pub fn TileMap.outlines(self) -> List<List<(Int, Int)>> {
+pub fn ModelMap.outlines(self) -> List<List<(Int, Int)>> {
   var steps = Map<(Int, Int), List<(Int, Int)>>()
   for (x, y) in @solid {
     if not @has(x, y - 1) { steps.get_or_insert((x, y), []).push((x + 1, y)) }
@@ -87,7 +87,7 @@ pub fn TileMap.outlines(self) -> List<List<(Int, Int)>> {
 
 // Tries every way to split each row into runs of tiles. A run begins a new rectangle unless the row
 // below has the same run.
-pub fn TileMap.fewest_rectangles(self) -> Int {
+pub fn ModelMap.fewest_rectangles(self) -> Int {
   var below: List<(List<(Int, Int)>, Int)> = [([], 0)]
   for y in 0..@height {
     below = @splits(y).map(runs => {
@@ -100,7 +100,7 @@ pub fn TileMap.fewest_rectangles(self) -> Int {
 }
 
 // Each run is its first and last x.
-fn TileMap.splits(self, y: Int) -> List<List<(Int, Int)>> {
+fn ModelMap.splits(self, y: Int) -> List<List<(Int, Int)>> {
   var splits: List<List<(Int, Int)>> = [[]]
   for x in 0..@width {
     if not @has(x, y) { continue }
@@ -118,11 +118,11 @@ fn TileMap.splits(self, y: Int) -> List<List<(Int, Int)>> {
   splits
 }
 
-fn TileMap.tiles_around(self, x: Int, y: Int) -> Int {
+fn ModelMap.tiles_around(self, x: Int, y: Int) -> Int {
   [(x - 1, y - 1), (x, y - 1), (x - 1, y), (x, y)].count(tile => @solid.has(tile))
 }
 
-pub fn TileMap.inward_corners(self) -> List<(Int, Int)> {
+pub fn ModelMap.inward_corners(self) -> List<(Int, Int)> {
   var corners = List<(Int, Int)>()
   for y in 0..@height {
     for x in 0..@width {
@@ -134,7 +134,7 @@ pub fn TileMap.inward_corners(self) -> List<(Int, Int)> {
 }
 
 // Walks right and up from each inward corner, for as long as there are tiles on both sides.
-pub fn TileMap.joining_cuts(self) -> List<Text> {
+pub fn ModelMap.joining_cuts(self) -> List<Text> {
   var cuts = List<Text>()
   for (x, y) in @inward_corners() {
     for (dx, dy) in [(1, 0), (0, 1)] {
@@ -155,11 +155,11 @@ pub fn TileMap.joining_cuts(self) -> List<Text> {
 const by_sides: List<(Int, Int)> = [(-1, 0), (1, 0), (0, -1), (0, 1)]
 const by_corners: List<(Int, Int)> = [(-1, -1), (1, -1), (-1, 1), (1, 1)]
 
-pub fn TileMap.pieces(self) -> Int { count_regions(@solid, by_sides) }
+pub fn ModelMap.pieces(self) -> Int { count_regions(@solid, by_sides) }
 
 // The gaps, in a map with a margin around it, are the holes and the outside.
-pub fn TileMap.holes(self) -> Int {
-  gaps = TileMap.filled_by(@width + 2, @height + 2, (x, y) => not @has(x - 1, y - 1))
+pub fn ModelMap.holes(self) -> Int {
+  gaps = ModelMap.filled_by(@width + 2, @height + 2, (x, y) => not @has(x - 1, y - 1))
   count_regions(gaps.solid, by_sides + by_corners) - 1
 }
 
