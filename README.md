@@ -220,6 +220,7 @@ The proofs rely on Stet's standard library, and on these definitions, which are 
 |-|-|
 | An input's lines, points and tiles | src/syntax.stet, and `are_drawn` in src/outlines.stet |
 | A window, and staying within it | `is_in_view` and `stay_within` in src/windows.stet |
+| The tiles in view | src/views.stet |
 | Edges, cuts and rectangles | src/geometry.stet |
 | Touching, and a reason to refuse | `visits` and `has_fault` in src/shape.stet, and `is_refused` in src/answers.stet |
 | The inside, inward corners and joining cuts | src/region.stet |

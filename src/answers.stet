@@ -7,7 +7,8 @@ import ./partition { Partition, is_right }
 import ./sections { Section, are_sections, divides }
 import ./shape { Shape, has_fault, never_touch }
 import ./styles { Style }
-import ./syntax { has_any_tile, has_kind, lines_of }
+import ./syntax { lines_of }
+import ./views { View }
 import ./tile_map { has_bad_tile }
 
 pub spec fn answers(output: [u8], input: [u8], options: Options) -> Bool {
@@ -30,15 +31,13 @@ spec fn answers_outlines(output: [u8], input: [u8], style: Style) -> Bool {
 
 // The output is the report of a right partition of the merged kinds, or else of each kind.
 spec fn answers_map(output: [u8], input: [u8], options: Options) -> Bool {
-  lines = lines_of(input)
+  view = View { lines: lines_of(input), window: options.window }
   not is_refused(input, options) and match options.solid {
     some(solid) => any solved: Partition {
-      divides(solved, lines, options.window, solid.text())
-        and output == report_text(solved, options.style())
+      divides(solved, view, solid.text()) and output == report_text(solved, options.style())
     }
     none => any sections: List<Section> {
-      are_sections(sections, lines, options.window)
-        and output == sections_text(sections, options.style())
+      are_sections(sections, view) and output == sections_text(sections, options.style())
     }
   }
 }
@@ -47,8 +46,9 @@ spec fn answers_map(output: [u8], input: [u8], options: Options) -> Bool {
 pub spec fn is_refused(input: [u8], options: Options) -> Bool {
   lines = lines_of(input)
   if not options.tiles { return has_fault(lines) }
+  view = View { lines, window: options.window }
   has_bad_tile(lines) or match options.solid {
-    some(solid) => not has_any_tile(lines, options.window, solid.text())
-    none => every kind: u8 { not has_kind(lines, options.window, kind) }
+    some(solid) => not view.has_any_tile(solid.text())
+    none => every kind: u8 { not view.has_kind(kind) }
   }
 }

@@ -4,9 +4,9 @@ import ./cover { layers }
 import ./geometry { Direction, Point, Rectangle }
 import ./partition { Partition, is_right }
 import ./shape { Shape }
-import ./syntax { has_any_tile, has_kind, has_tile }
 import ./tile_map { TileMap }
 import ./tracing { is_traced, trace_shape }
+import ./views { View }
 import ./windows { Window, is_in_view, stay_within }
 
 pub data Section { kind: Ascii, partition: Partition }
@@ -19,32 +19,30 @@ pub NoTiles is Shown {
 
 // The partition is right for the shape that these kinds make together. Each of their tiles that's
 // in view is in one rectangle, and every other tile is in none.
-pub spec fn divides(partition: Partition, lines: [[u8]], window: Window?, kinds: [u8]) -> Bool {
-  (any shape: Shape {
-    is_traced(shape, lines, window, kinds) and is_right(partition, shape)
-  })
-    and stay_within(partition.rectangles, window)
+pub spec fn divides(partition: Partition, view: View, kinds: [u8]) -> Bool {
+  (any shape: Shape { is_traced(shape, view, kinds) and is_right(partition, shape) })
+    and stay_within(partition.rectangles, view.window)
     and every tile: Point {
-      layers(partition.rectangles, tile) == Int(has_tile(lines, window, kinds, tile.x, tile.y))
+      layers(partition.rectangles, tile) == Int(view.has_tile(kinds, tile.x, tile.y))
     }
 }
 
 // There's a section for each kind that's present, in ASCII order, and it divides just that kind.
-pub spec fn are_sections(sections: [Section], lines: [[u8]], window: Window?) -> Bool {
+pub spec fn are_sections(sections: [Section], view: View) -> Bool {
   (every kind: u8 {
-    has_kind(lines, window, kind) == any section in sections { section.kind == kind }
+    view.has_kind(kind) == any section in sections { section.kind == kind }
   })
     and (every i in 1..sections.size { sections[i - 1].kind < sections[i].kind })
-    and every section in sections { divides(section.partition, lines, window, [section.kind]) }
+    and every section in sections { divides(section.partition, view, [section.kind]) }
 }
 
 // Treats the kinds as one shape. Returns none if the map has none of them.
 fn divide(map: TileMap, kinds: [u8], preferred: Direction) -> Partition? {
-  claim (result is not none) == has_any_tile(map.lines, map.window, kinds)
-  claim if result is some(partition) { divides(partition, map.lines, map.window, kinds) }
+  claim (result is not none) == map.view().has_any_tile(kinds)
+  claim if result is some(partition) { divides(partition, map.view(), kinds) }
 
   partition = Partition.of(try trace_shape(map, kinds), preferred)
-  proof cover_stays_within(partition.rectangles, map.window)
+  proof cover_stays_within(partition.rectangles, map.view().window)
   partition
 }
 
@@ -63,29 +61,27 @@ proof fn cover_stays_within(rectangles: [Rectangle], window: Window?) {
 }
 
 pub fn divide_merged(map: TileMap, kinds: [u8], preferred: Direction) -> Partition {
-  claim succeeds == has_any_tile(map.lines, map.window, kinds)
-  claim if succeeds { divides(result, map.lines, map.window, kinds) }
+  claim succeeds == map.view().has_any_tile(kinds)
+  claim if succeeds { divides(result, map.view(), kinds) }
 
   divide(map, kinds, preferred) else fail NoTiles {}
 }
 
 pub fn divide_each_kind(map: TileMap, preferred: Direction) -> List<Section> {
-  claim succeeds == any kind: u8 { has_kind(map.lines, map.window, kind) }
-  claim if succeeds { are_sections(result, map.lines, map.window) }
+  claim succeeds == any kind: u8 { map.view().has_kind(kind) }
+  claim if succeeds { are_sections(result, map.view()) }
 
   var sections = List<Section>()
   for kind in u8('!')..=u8('~') {
     // These are `are_sections`, for the kinds before this one.
     invariant every other: u8 {
-      (other < kind and has_kind(map.lines, map.window, other))
+      (other < kind and map.view().has_kind(other))
         == any section in sections { section.kind == other }
     }
 
     invariant every section in sections { section.kind < kind }
     invariant every i in 1..sections.size { sections[i - 1].kind < sections[i].kind }
-    invariant every section in sections {
-      divides(section.partition, map.lines, map.window, [section.kind])
-    }
+    invariant every section in sections { divides(section.partition, map.view(), [section.kind]) }
 
     if kind != '.' and divide(map, [kind], preferred) is some(partition) {
       sections.push(Section { kind, partition })
@@ -93,6 +89,6 @@ pub fn divide_each_kind(map: TileMap, preferred: Direction) -> List<Section> {
   }
 
   if sections.is_empty() { fail NoTiles {} }
-  prove has_kind(map.lines, map.window, sections[0].kind)
+  prove map.view().has_kind(sections[0].kind)
   sections
 }

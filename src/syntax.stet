@@ -1,7 +1,6 @@
 // What the claims mean by an input's lines, points and outlines, and by a map's rows. None of this
 // is built.
 import ./geometry { Edge, Point }
-import ./windows { Window, is_in_view }
 
 pub spec fn lines_of(input: [u8]) -> [[u8]] {
   byte_order_mark: [u8] = [0xef, 0xbb, 0xbf]
@@ -107,20 +106,6 @@ pub spec fn draws(line: [u8], number: Int, edges: [Edge]) -> Bool {
 pub spec fn row_of(lines: [[u8]], y: Int) -> [u8] {
   line = lines.get(y) else return []
   if y + 1 < lines.size and line.last() == '\r' { line[..line.size - 1] } else { line }
-}
-
-// One of these characters is written in row y, at position x, and it's in view.
-pub spec fn has_tile(lines: [[u8]], window: Window?, kinds: [u8], x: Int, y: Int) -> Bool {
-  is_in_view(window, x, y) and row_of(lines, y).get(x) is some(tile) and kinds.has(tile)
-}
-
-pub spec fn has_any_tile(lines: [[u8]], window: Window?, kinds: [u8]) -> Bool {
-  any tile: Point { has_tile(lines, window, kinds, tile.x, tile.y) }
-}
-
-// A dot is empty, and so is a space.
-pub spec fn has_kind(lines: [[u8]], window: Window?, kind: u8) -> Bool {
-  '!' <= kind <= '~' and kind != '.' and has_any_tile(lines, window, [kind])
 }
 
 pub spec fn is_bad_tile(lines: [[u8]], x: Int, y: Int) -> Bool {

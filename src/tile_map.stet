@@ -2,18 +2,17 @@
 import ./cover { layers }
 import ./geometry { Point, Rectangle, Square }
 import ./lines { split_lines }
-import ./syntax { has_tile, is_bad_tile, lines_of, row_of }
+import ./syntax { is_bad_tile, lines_of, row_of }
+import ./views { View }
 import ./windows { Window, is_in_view }
 
 // Rows keep the lengths that they were written with, so a ragged map takes no more room than its
 // text. Any tiles outside the window count as empty. `lines` are the input's, which only claims
 // use.
-pub type TileMap {
-  rows: List<List<u8>>,
-  pub readonly window: Window?,
-  pub readonly lines: ProofOnly<List<List<u8>>>,
-}
+pub type TileMap { rows: List<List<u8>>, window: Window?, lines: ProofOnly<List<List<u8>>> }
   claim @rows.size == @lines.size and every y in 0..@rows.size { @rows[y] == row_of(@lines, y) }
+
+pub spec fn TileMap.view(self) -> View { View { lines: @lines, window: @window } }
 
 // Both numbers are counted from 1.
 pub data BadTile { line: Int, column: Int }
@@ -38,7 +37,7 @@ spec fn is_first_bad_tile(lines: [[u8]], x: Int, y: Int) -> Bool {
 pub fn TileMap.read(input: [u8], window: Window? = none) -> TileMap {
   spec lines = lines_of(input)
   claim if succeeds {
-    result.lines == lines and result.window == window and not has_bad_tile(lines)
+    result.view() == View { lines, window } and not has_bad_tile(lines)
   }
 
   claim if fails { has_bad_tile(lines) }
@@ -91,16 +90,16 @@ pub fn TileMap.has(self, kinds: [u8], x: Int, y: Int) -> Bool {
 // Returns each unbroken run of these kinds along a row, in order of y and then x.
 pub fn TileMap.runs(self, kinds: [u8]) -> List<Rectangle> {
   claim every tile: Point {
-    layers(result, tile) == Int(has_tile(@lines, @window, kinds, tile.x, tile.y))
+    layers(result, tile) == Int(@view().has_tile(kinds, tile.x, tile.y))
   }
 
   var runs = List<Rectangle>()
   for y, row in @rows {
-    invariant cover_up_to(runs, @lines, @window, kinds, 0, y)
+    invariant cover_up_to(runs, @view(), kinds, 0, y)
 
     (start, end) = @columns_in_view(y)
     for x in start..end {
-      invariant cover_up_to(runs, @lines, @window, kinds, x, y)
+      invariant cover_up_to(runs, @view(), kinds, x, y)
 
       if not kinds.has(row[x]) { continue }
       if edit runs.last() is some(run) and run.low.y == y and run.high.x == x {
@@ -115,18 +114,9 @@ pub fn TileMap.runs(self, kinds: [u8]) -> List<Rectangle> {
 }
 
 // The runs cover just the tiles of these kinds that come before x,y.
-spec fn cover_up_to(
-  runs: [Rectangle],
-  lines: [[u8]],
-  window: Window?,
-  kinds: [u8],
-  x: Int,
-  y: Int,
-) -> Bool {
+spec fn cover_up_to(runs: [Rectangle], view: View, kinds: [u8], x: Int, y: Int) -> Bool {
   (every run in runs { run.high.y == run.low.y + 1 }) and every tile: Point {
-    layers(runs, tile) == Int(
-      has_tile(lines, window, kinds, tile.x, tile.y)
-        and (tile.y < y or (tile.y == y and tile.x < x))
-    )
+    layers(runs, tile)
+      == Int(view.has_tile(kinds, tile.x, tile.y) and (tile.y < y or (tile.y == y and tile.x < x)))
   }
 }

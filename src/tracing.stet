@@ -7,21 +7,20 @@ import ./geometry { Point }
 import ./outlines { Outline }
 import ./region { is_inside }
 import ./shape { Shape }
-import ./syntax { has_any_tile, has_tile }
 import ./tile_map { TileMap }
-import ./windows { Window }
+import ./views { View }
 
 // The shape is just the tiles of these kinds.
-pub spec fn is_traced(shape: Shape, lines: [[u8]], window: Window?, kinds: [u8]) -> Bool {
+pub spec fn is_traced(shape: Shape, view: View, kinds: [u8]) -> Bool {
   every tile: Point {
-    is_inside(shape, tile.x, tile.y) == has_tile(lines, window, kinds, tile.x, tile.y)
+    is_inside(shape, tile.x, tile.y) == view.has_tile(kinds, tile.x, tile.y)
   }
 }
 
 // Returns none if the map has no tile of these kinds.
 pub fn trace_shape(map: TileMap, kinds: [u8]) -> Shape? {
-  claim (result is not none) == has_any_tile(map.lines, map.window, kinds)
-  claim if result is some(shape) { is_traced(shape, map.lines, map.window, kinds) }
+  claim (result is not none) == map.view().has_any_tile(kinds)
+  claim if result is some(shape) { is_traced(shape, map.view(), kinds) }
 
   runs = map.runs(kinds)
   if runs.is_empty() { return none }

@@ -29,16 +29,16 @@ fn read_offset(text: Str) -> Offset? { Offset.of(try text.parse_digits(10)) }
 
 // With no window, the whole map is in view.
 pub spec fn is_in_view(window: Window?, x: Int, y: Int) -> Bool {
-  window is not some(view)
-    or (view.x <= x < view.x + view.width and view.y <= y < view.y + view.height)
+  window is not some(area)
+    or (area.x <= x < area.x + area.width and area.y <= y < area.y + area.height)
 }
 
 // None of the rectangles reaches past an edge of the window.
 pub spec fn stay_within(rectangles: [Rectangle], window: Window?) -> Bool {
-  window is not some(view) or every rectangle in rectangles {
-    view.x <= rectangle.low.x
-      and rectangle.high.x <= view.x + view.width
-      and view.y <= rectangle.low.y
-      and rectangle.high.y <= view.y + view.height
+  window is not some(area) or every rectangle in rectangles {
+    area.x <= rectangle.low.x
+      and rectangle.high.x <= area.x + area.width
+      and area.y <= rectangle.low.y
+      and rectangle.high.y <= area.y + area.height
   }
 }
