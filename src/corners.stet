@@ -1,9 +1,8 @@
 // Picks out the corners that the count of rectangles rests on, from a shape's ledges.
-import ./geometry { Point }
+import ./geometry { Point, is_before }
 import ./minimum { is_anchor }
 import ./region { is_inward, lists_inward_corners }
 import ./shape { Shape }
-import ./sides { is_before }
 import ./survey { Ledge, lists_ledges }
 
 pub fn inward_corners(ledges: [Ledge], shape: ProofOnly<Shape>) -> List<Point> {

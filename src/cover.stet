@@ -89,7 +89,7 @@ fn cancel_in_pairs(corners: [Point]) -> Bool {
   }
 
   if corners.size % 2 == 1 { return false }
-  in_order = corners.sorted_by(corner => (corner.y, corner.x))
+  in_order = corners.sorted_by(corner => corner.by_y_then_x())
   for pair in 0..in_order.size / 2 {
     invariant every square: Point { lower_left(in_order[..2 * pair], square) % 2 == 0 }
 

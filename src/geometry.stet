@@ -1,10 +1,20 @@
-// Points and edges on the grid of whole numbers. x grows to the right, and y grows upward.
+// Points and edges on the grid of whole numbers.
+//
+// The code speaks as if x grew to the right and y upward, so "low", "below" and "floor" all mean
+// the side with the smaller y. In a map, y is the row's number and grows down the file. Nothing is
+// flipped for that, so there a rectangle's low corner is the top left one.
 
 pub data Point { x: Int, y: Int }
 
 pub Point is Shown {
   fn text(self) -> Text { "{@x},{@y}" }
 }
+
+// The key that puts points in order, wherever they're sorted or compared.
+pub fn Point.by_y_then_x(self) -> (Int, Int) { (@y, @x) }
+
+// What the claims mean by that order.
+pub spec fn is_before(a: Point, b: Point) -> Bool { a.y < b.y or (a.y == b.y and a.x < b.x) }
 
 // A unit square, known by its low corner. Only claims use it, and its numbers have no limit.
 pub spec data Square { x: Int, y: Int }

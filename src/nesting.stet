@@ -1,9 +1,8 @@
 // Tells which of a shape's outlines are holes. Each of the rest goes round a piece.
-import ./geometry { Point }
+import ./geometry { Point, is_before }
 import ./outlines { Outline }
 import ./region { crossed, is_inside }
 import ./shape { Shape, edges_of }
-import ./sides { is_before }
 import ./survey { Ledge, lists_ledges }
 
 // A hole lies inside an odd number of outlines. Outlines never cross or share a side, so those are
@@ -42,9 +41,8 @@ fn begins_with_ceiling(outline: Outline, ledges: [Ledge], shape: ProofOnly<Shape
   claim result == is_hole(shape, outline)
 
   lowest = lowest_point(outline)
-  ledge = ledges[
-    ledges.partition_point(ledge => (ledge.left.point.y, ledge.left.point.x) < (lowest.y, lowest.x))
-  ]
+  at = ledges.partition_point(ledge => ledge.left.point.by_y_then_x() < lowest.by_y_then_x())
+  ledge = ledges[at]
   if ledge.left.point != lowest { panic("an outline's lowest point begins a ledge") }
 
   prove ledge.is_floor != is_inside(shape, lowest.x, lowest.y - 1)
@@ -55,8 +53,7 @@ fn begins_with_ceiling(outline: Outline, ledges: [Ledge], shape: ProofOnly<Shape
 fn lowest_point(outline: Outline) -> Point {
   claim is_lowest(outline, result)
 
-  lowest =
-    outline.edges.min_by(edge => (edge.from.y, edge.from.x)) else panic("an outline has edges")
+  lowest = outline.edges.min_by(edge => edge.from.by_y_then_x()) else panic("an outline has edges")
   lowest.from
 }
 

@@ -55,12 +55,12 @@ pub fn Partition.of(shape: Shape, preferred: Direction) -> Partition {
 
   holes = nesting.count_holes(shape, rows.ledges)
   partition = Partition {
-    rectangles: rectangles.sorted_by(rectangle => (rectangle.low.y, rectangle.low.x)),
+    rectangles: rectangles.sorted_by(rectangle => rectangle.low.by_y_then_x()),
     pieces: shape.outlines.size - holes,
     holes,
     inward_corners: corners.inward_corners(rows.ledges, proof_only(shape)),
     joining_cuts,
-    choices: choices.sorted_by(choice => (choice.made.low.y, choice.made.low.x)),
+    choices: choices.sorted_by(choice => choice.made.low.by_y_then_x()),
   }
 
   if not cover.is_exact_cover(partition.rectangles, shape) {
@@ -107,7 +107,7 @@ fn solve(rows: Survey, columns: Survey) -> Plan {
   made = choices.map(choice => choice.made)
   Plan {
     rectangles: cutting.cut_up(rows.ledges, made.filter(cut => cut.low.x == cut.high.x)),
-    choices: choices.sorted_by(choice => (choice.made.low.y, choice.made.low.x)),
+    choices: choices.sorted_by(choice => choice.made.low.by_y_then_x()),
   }
 }
 

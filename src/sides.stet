@@ -1,6 +1,6 @@
 // Finds a shape's horizontal sides, each as long as it can be. So a side runs on through a pinch,
 // which is a point where two squares of the shape meet at just their corners.
-import ./geometry { Block, Point, Square }
+import ./geometry { Block, Point, Square, is_before }
 import ./region { crossed_below, is_inside }
 import ./shape { Shape }
 
@@ -19,8 +19,6 @@ pub spec fn are_in_order(sides: [Side]) -> Bool {
   }
 }
 
-pub spec fn is_before(a: Point, b: Point) -> Bool { a.y < b.y or (a.y == b.y and a.x < b.x) }
-
 pub spec fn below(sides: [Side], x: Int, y: Int) -> Int {
   sides.count(side => side.left.y <= y and side.left.x <= x < side.right.x)
 }
@@ -28,7 +26,7 @@ pub spec fn below(sides: [Side], x: Int, y: Int) -> Int {
 pub fn horizontal_sides(shape: Shape) -> List<Side> {
   claim lists_sides(result, shape)
 
-  parts = horizontal_edges(shape).sorted_by(part => (part.left.y, part.left.x))
+  parts = horizontal_edges(shape).sorted_by(part => part.left.by_y_then_x())
   var sides = List<Side>()
   for at, part in parts {
     invariant every square: Square {
@@ -38,7 +36,7 @@ pub fn horizontal_sides(shape: Shape) -> List<Side> {
     if edit sides.last() is some(side) and side.right == part.left {
       side.right = part.right
     } else {
-      if sides.last() is some(side) and (side.right.y, side.right.x) > (part.left.y, part.left.x) {
+      if sides.last() is some(side) and side.right.by_y_then_x() > part.left.by_y_then_x() {
         panic("a shape's edges never overlap")
       }
 

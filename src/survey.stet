@@ -3,10 +3,10 @@
 part proofs/survey
 
 import sorted
-import ./geometry { Block, Cut, Point, Square }
+import ./geometry { Block, Cut, Point, Square, is_before }
 import ./region { is_inside, is_inward, is_joining, runs_across }
 import ./shape { Shape }
-import ./sides { Side, below, horizontal_sides, is_before, lists_sides }
+import ./sides { Side, below, horizontal_sides, lists_sides }
 
 // A horizontal side of the shape, from one corner to the next. A pinch is two outward corners.
 pub data Ledge {
