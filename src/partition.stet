@@ -7,14 +7,14 @@
 import ./certificate
 import ./corners
 import ./cover
-import ./cutting
 import ./geometry { Cut, Direction, Point, Rectangle }
 import ./matching { Choice }
 import ./minimum
 import ./nesting
+import ./plan { Plan }
 import ./region
 import ./shape { Shape }
-import ./survey { Survey, lists_horizontal_cuts }
+import ./survey { Ledge, Survey, lists_horizontal_cuts, lists_ledges }
 
 pub data Partition {
   rectangles: List<Rectangle>,  // These are in order of their low corners, by y and then x.
@@ -28,66 +28,80 @@ pub data Partition {
 pub spec fn is_right(partition: Partition, shape: Shape) -> Bool {
   cover.covers_exactly(partition.rectangles, shape)
     and minimum.is_fewest(partition.rectangles, shape)
-    and partition.holes == shape.outlines.count(outline => nesting.is_hole(shape, outline))
-    and partition.pieces == shape.outlines.size - partition.holes
-    and region.lists_inward_corners(partition.inward_corners, shape)
-    and region.lists_joining_cuts(partition.joining_cuts, shape)
+    and has_true_counts(partition, shape)
     and certificate.is_largest(partition.choices, partition.joining_cuts)
     and certificate.is_matching(partition.choices, partition.joining_cuts)
     and partition.rectangles.size
       == partition.inward_corners.size - partition.choices.size + partition.pieces - partition.holes
 }
 
-// Of the largest sets of joining cuts, the one with the most in the preferred direction is made,
-// and all the single cuts run that way. The answer is checked before it's returned, so that a bug
-// can't go unnoticed.
+// These are the facts about the shape, which don't depend on how it's divided.
+spec fn has_true_counts(partition: Partition, shape: Shape) -> Bool {
+  partition.holes == shape.outlines.count(outline => nesting.is_hole(shape, outline))
+    and partition.pieces == shape.outlines.size - partition.holes
+    and region.lists_inward_corners(partition.inward_corners, shape)
+    and region.lists_joining_cuts(partition.joining_cuts, shape)
+}
+
+// The answer is checked before it's returned, so that a bug can't go unnoticed.
 pub fn Partition.of(shape: Shape, preferred: Direction) -> Partition {
   claim is_right(result, shape)
 
   turned = shape.transposed()
   (rows, columns) = (Survey.of(shape), Survey.of(turned))
-  joining_cuts = rows.cuts + transposed(columns.cuts)
+  joining_cuts = rows.cuts + columns.cuts.map(cut => cut.transposed())
   proof both_directions(shape, turned, rows.cuts, columns.cuts, joining_cuts)
-  Plan { rectangles, choices } = match preferred {
-    :horizontal => solve(rows, columns)
-    :vertical => solve(columns, rows).transposed()
-  }
-
+  Plan { rectangles, choices } = Plan.of(rows, columns, preferred)
   holes = nesting.count_holes(shape, rows.ledges)
   partition = Partition {
-    rectangles: rectangles.sorted_by(rectangle => rectangle.low.by_y_then_x()),
+    rectangles,
     pieces: shape.outlines.size - holes,
     holes,
     inward_corners: corners.inward_corners(rows.ledges, proof_only(shape)),
     joining_cuts,
-    choices: choices.sorted_by(choice => choice.made.low.by_y_then_x()),
+    choices,
   }
 
-  if not cover.is_exact_cover(partition.rectangles, shape) {
+  partition.check(shape, rows.ledges)
+  partition
+}
+
+// Panics unless the rectangles and the choices, which come from an unproved plan, are right.
+fn Partition.check(self, shape: Shape, ledges: [Ledge]) {
+  proved require lists_ledges(ledges, shape), has_true_counts(self, shape)
+  claim is_right(self, shape)
+
+  if not cover.is_exact_cover(@rectangles, shape) {
     panic("the rectangles don't cover the shape exactly")
   }
 
-  if not certificate.proves_largest(partition.choices, partition.joining_cuts) {
+  if not certificate.proves_largest(@choices, @joining_cuts) {
     panic("the matching doesn't show that the most cuts were made")
   }
 
-  anchors = corners.anchors(rows.ledges, proof_only(shape))
-  if partition.rectangles.size != anchors.size - partition.choices.size {
+  if not @meets_lower_bound(ledges, proof_only(shape)) {
     panic("the number of rectangles isn't the least that the corners and cuts allow")
   }
 
-  prove every others: List<Rectangle> {
-    if cover.covers_exactly(others, shape) { partition.rectangles.size <= others.size }
-  } by {
-    minimum.lower_bound(shape, others, anchors, partition.joining_cuts, partition.choices.size)
-  }
-
-  cuts = partition.choices.size + partition.single_cuts()
-  if partition.rectangles.size != partition.pieces + cuts - partition.holes {
+  if @rectangles.size != @pieces + @choices.size + @single_cuts() - @holes {
     panic("the counts don't add up to the number of rectangles")
   }
+}
 
-  partition
+// Whether there are only as many rectangles as minimum.stet shows that any division needs.
+fn Partition.meets_lower_bound(self, ledges: [Ledge], shape: ProofOnly<Shape>) -> Bool {
+  proved require lists_ledges(ledges, shape), region.lists_joining_cuts(@joining_cuts, shape)
+  proved require certificate.is_largest(@choices, @joining_cuts)
+  claim if result { minimum.is_fewest(@rectangles, shape) }
+
+  anchors = corners.anchors(ledges, shape)
+  prove every others: List<Rectangle> {
+    if cover.covers_exactly(others, shape) { anchors.size - @choices.size <= others.size }
+  } by {
+    minimum.lower_bound(shape, others, anchors, @joining_cuts, @choices.size)
+  }
+
+  @rectangles.size == anchors.size - @choices.size
 }
 
 // A preference never costs a rectangle.
@@ -97,28 +111,6 @@ pub proof fn preference_is_free(shape: Shape) {
     across.rectangles.size == upright.rectangles.size
   }
 }
-
-// An answer that has yet to be checked. Nothing is proved about how it's found.
-data Plan { rectangles: List<Rectangle>, choices: List<Choice> }
-
-// Prefers horizontal cuts. `columns` is the survey of the transposed shape.
-fn solve(rows: Survey, columns: Survey) -> Plan {
-  choices = matching.choose_cuts(transposed(columns.cuts), rows.cuts)
-  made = choices.map(choice => choice.made)
-  Plan {
-    rectangles: cutting.cut_up(rows.ledges, made.filter(cut => cut.low.x == cut.high.x)),
-    choices: choices.sorted_by(choice => choice.made.low.by_y_then_x()),
-  }
-}
-
-fn Plan.transposed(self) -> Plan {
-  Plan {
-    rectangles: @rectangles.map(rectangle => rectangle.transposed()),
-    choices: @choices.map(choice => choice.transposed()),
-  }
-}
-
-fn transposed(cuts: [Cut]) -> List<Cut> { cuts.map(cut => cut.transposed()) }
 
 // Each inward corner that no joining cut ends at gets a cut of its own.
 pub fn Partition.single_cuts(self) -> Int { @inward_corners.size - 2 * @choices.size }
