@@ -1,14 +1,10 @@
-import ./geometry { Block }
-
-fn cut(x: Int, y: Int, end_x: Int, end_y: Int) -> Cut {
-  Block { low: Point { x, y }, high: Point { x: end_x, y: end_y } }
-}
+import ./samples { block }
 
 // A post that two rails cross, and a cut that's clear of them all.
-const post = cut(1, 0, 1, 3)
-const low_rail = cut(0, 1, 2, 1)
-const high_rail = cut(0, 2, 2, 2)
-const far = cut(5, 0, 5, 1)
+const post = block(1, 0, 1, 3)
+const low_rail = block(0, 1, 2, 1)
+const high_rail = block(0, 2, 2, 2)
+const far = block(5, 0, 5, 1)
 
 fn passes(choices: [(Cut, Cut?)]) -> Bool {
   proves_largest(choices.map(((made, rival)) => Choice { made, rival }), [
@@ -36,7 +32,7 @@ test "cuts that meet don't pass" {
 }
 
 test "a cut that wasn't found doesn't pass" {
-  expect not passes([(low_rail, post), (high_rail, none), (far, none), (cut(7, 0, 7, 1), none)])
+  expect not passes([(low_rail, post), (high_rail, none), (far, none), (block(7, 0, 7, 1), none)])
 }
 
 test "a cut that's matched twice doesn't pass" {
@@ -44,10 +40,10 @@ test "a cut that's matched twice doesn't pass" {
 }
 
 test "a rival that wasn't found doesn't pass" {
-  expect not passes([(low_rail, post), (high_rail, none), (far, cut(4, 0, 6, 0))])
+  expect not passes([(low_rail, post), (high_rail, none), (far, block(4, 0, 6, 0))])
 }
 
 test "a wrong set doesn't pass just because it names as many cuts as were found" {
-  expect not passes([(post, low_rail), (far, cut(4, 0, 6, 0))])
-  expect not passes([(low_rail, post), (high_rail, none), (cut(7, 0, 7, 1), none)])
+  expect not passes([(post, low_rail), (far, block(4, 0, 6, 0))])
+  expect not passes([(low_rail, post), (high_rail, none), (block(7, 0, 7, 1), none)])
 }

@@ -1,12 +1,9 @@
 import random
-import ./samples
-
-type Side = Int where 1 <= it <= 30
+import ./samples { Side }
 
 test "a pool hands out just the cuts that a vertical one meets, once each" (seed: u32, side: Side) {
   var rng = random.new(seed)
-  horizontals = samples.scattered_cuts(edit rng, side)
-  verticals = samples.scattered_cuts(edit rng, side).map(cut => cut.transposed())
+  (horizontals, verticals) = samples.crossing_cuts(edit rng, side)
   crossings = Crossings.from_verticals(verticals, horizontals)
   var pool = Pool.of(crossings), left = Set.of(List.filled_by(horizontals.size, i => i))
   for _ in 0..2 * horizontals.size {
@@ -23,8 +20,7 @@ test "a pool hands out just the cuts that a vertical one meets, once each" (seed
 
 test "a ranking finds the lowest cut that a horizontal one meets" (seed: u32, side: Side) {
   var rng = random.new(seed)
-  horizontals = samples.scattered_cuts(edit rng, side)
-  verticals = samples.scattered_cuts(edit rng, side).map(cut => cut.transposed())
+  (horizontals, verticals) = samples.crossing_cuts(edit rng, side)
   crossings = Crossings.from_horizontals(horizontals, verticals)
   var ranking = Ranking.of(crossings, verticals.map(_ => rng.below(4)))
   for _ in 0..4 * verticals.size {

@@ -1,8 +1,7 @@
 import graph
 import random
-import ./samples
+import ./samples { Side }
 
-type Side = Int where 1 <= it <= 30
 type TinySide = Int where 1 <= it <= 5
 
 fn never_meet(cuts: [Cut]) -> Bool { cuts.all(a => cuts.count(b => a.meets(b)) == 1) }
@@ -23,8 +22,7 @@ fn pairs_by_library(verticals: [Cut], horizontals: [Cut]) -> Int {
 
 test "gives up one cut for each pair of a maximum matching" (seed: u32, side: Side) {
   var rng = random.new(seed)
-  horizontals = samples.scattered_cuts(edit rng, side)
-  verticals = samples.scattered_cuts(edit rng, side).map(cut => cut.transposed())
+  (horizontals, verticals) = samples.crossing_cuts(edit rng, side)
   choices = choose_cuts(verticals, horizontals)
   expect never_meet(choices.map(choice => choice.made))
   expect choices.size
@@ -33,8 +31,7 @@ test "gives up one cut for each pair of a maximum matching" (seed: u32, side: Si
 
 test "no other set is larger, or as large with more horizontal cuts" (seed: u32, side: TinySide) {
   var rng = random.new(seed)
-  horizontals = samples.scattered_cuts(edit rng, side)
-  verticals = samples.scattered_cuts(edit rng, side).map(cut => cut.transposed())
+  (horizontals, verticals) = samples.crossing_cuts(edit rng, side)
   var best = (0, 0)
   for subset in 0..(1 << verticals.size) {
     var kept = List<Cut>()

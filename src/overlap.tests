@@ -1,8 +1,6 @@
-type Small = Int where 0 <= it <= 5
+import ./samples { block }
 
-fn block(left: Int, bottom: Int, right: Int, top: Int) -> Block {
-  Block { low: Point { x: left, y: bottom }, high: Point { x: right, y: top } }
-}
+type Small = Int where 0 <= it <= 5
 
 test "blocks share a point even if only their corners coincide" {
   expect shared_point([block(2, 2, 4, 4), block(0, 0, 2, 2)]) == Point { x: 2, y: 2 }
