@@ -21,7 +21,7 @@ fn random_rows(edit rng: random.Rng) -> List<List<u8>> {
   rows
 }
 
-// Draws just these kinds, as walls. report.tests compares such maps with the model.
+// Draws just these kinds, as walls. comparison.tests compares such maps with the model.
 fn divided_alone(rows: [List<u8>], kinds: [u8], preferred: Direction) -> Partition? {
   map = ModelMap.filled_by(9, 8, (x, y) => x < rows[y].size and kinds.has(rows[y][x]))
   divide(TileMap.read(map.drawing()), "#", preferred)

@@ -1,9 +1,12 @@
-// These tests compare what's printed with the model in model.tests.
+// Compares the whole program, from an input to its report, with the slow model in model.tests.
 import random
 import ./geometry { Direction }
 import ./grids { Grid }
 import ./model { ModelMap }
+import ./partition { Partition }
+import ./report { render }
 import ./shape { Shape, Touch }
+import ./styles { Style }
 import ./tile_map { TileMap }
 import ./tracing
 
