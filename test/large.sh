@@ -1,19 +1,18 @@
 #!/bin/sh
 # Runs large shapes through the built program, $PROGRAM, with both preferences.
 set -eu
+. "$(dirname "$0")/helpers.sh"
 
-# Expects the same number of rectangles either way, with this total area. Leaves the output in out.
-expect_area() {
-  "$PROGRAM" --prefer vertical "$1" > vertical
-  "$PROGRAM" --cuts "$1" > out
-  [ "$(tail -n 1 vertical)" = "$(tail -n 1 out)" ] || { echo "$1: the counts differ"; exit 1; }
-  for file in vertical out; do
-    area=$(awk -F '[ ,]' '/^rectangle/ { sum += ($4 - $2) * ($5 - $3) } END { printf "%.0f", sum }' $file)
-    [ "$area" = "$2" ] || { echo "$1: expected an area of $2, but got $area"; exit 1; }
-  done
+# Divides a file with each preference, and expects the same counts and this total area both ways.
+# Leaves the horizontal report in out.
+divide_both_ways() {
+  "$PROGRAM" --prefer vertical "$1" > "$1.vertical"
+  "$PROGRAM" --cuts "$1" > "$1.horizontal"
+  expect_area "$1.vertical" "$2"
+  expect_area "$1.horizontal" "$2"
+  mv "$1.horizontal" out
+  [ "$(tail -n 1 "$1.vertical")" = "$(tail -n 1 out)" ] || { echo "$1: the counts differ"; exit 1; }
 }
-
-expect_line() { grep -qxF -- "$1" out || { echo "expected '$1', but got: $(tail -n 8 out)"; exit 1; }; }
 
 # A square with n teeth on each side, in one line of a million points. Each tooth can be cut off.
 awk -v n=62500 'BEGIN {
@@ -27,7 +26,7 @@ awk -v n=62500 'BEGIN {
   printf " 0,%d", m
   for (i = m - 1; i > 0; i -= 2) printf " 0,%d -1,%d -1,%d 0,%d", i, i, i - 1, i - 1
 }' > comb
-expect_area comb $((125001 * 125001 + 250000))
+divide_both_ways comb $((125001 * 125001 + 250000))
 expect_line 'minimum: 250001 = 1 piece + 250000 joining cuts + 0 single cuts - 0 holes'
 
 # A diamond with n steps on each side, whose cuts cross more than a billion times. Each of its 2n + 1
@@ -41,10 +40,10 @@ awk -v n=25000 'BEGIN {
     }
   }
 }' > diamond
-expect_area diamond $((2 * 25001 * 25002))
+divide_both_ways diamond $((2 * 25001 * 25002))
 expect_line 'minimum: 50001 = 1 piece + 50000 joining cuts + 0 single cuts - 0 holes'
 
-# A map with about 60,000 scattered holes, whose matching needs long paths.
+# A plate with about 60,000 scattered holes, whose matching needs long paths.
 awk 'BEGIN {
   print "0,0 2001,0 2001,2001 0,2001"
   seed = 1
@@ -54,14 +53,14 @@ awk 'BEGIN {
       if (seed % 100 < 6) print x "," y, x + 1 "," y, x + 1 "," y + 1, x "," y + 1
     }
   }
-}' > map
-holes=$(($(wc -l < map) - 1))
-expect_area map $((2001 * 2001 - holes))
+}' > plate
+holes=$(($(wc -l < plate) - 1))
+divide_both_ways plate $((2001 * 2001 - holes))
 expect_line "holes: $holes"
 expect_line "inward corners: $((4 * holes))"
 
 # The preference still counts at this size: swapping x and y, and the preference, swaps the answer.
 swap_axes() { sed -E 's/([0-9]+),([0-9]+)/\2,\1/g'; }
 grep '^rectangle' out | sort > expected
-swap_axes < map | "$PROGRAM" --prefer vertical | grep '^rectangle' | swap_axes | sort > swapped
-cmp -s expected swapped || { echo "map: the two preferences don't mirror each other"; exit 1; }
+swap_axes < plate | "$PROGRAM" --prefer vertical | grep '^rectangle' | swap_axes | sort > swapped
+cmp -s expected swapped || { echo "plate: the two preferences don't mirror each other"; exit 1; }

@@ -1,6 +1,7 @@
 #!/bin/sh
 # Runs maps of a million tiles through the built program, $PROGRAM.
 set -eu
+. "$(dirname "$0")/helpers.sh"
 
 # Draws a 1,000 by 1,000 map. The argument gives each tile's ASCII code from x, y and `random`.
 draw() {
@@ -14,13 +15,6 @@ draw() {
       print ""
     }
   }'
-}
-
-expect_line() { grep -qxF -- "$1" out || { echo "expected '$1', but got: $(tail -n 10 out)"; exit 1; }; }
-
-expect_area() {
-  area=$(awk -F '[ ,]' '/^rectangle/ { sum += ($4 - $2) * ($5 - $3) } END { printf "%.0f", sum }' "$1")
-  [ "$area" = "$2" ] || { echo "$1: expected an area of $2, but got $area"; exit 1; }
 }
 
 # Walls, with 60 other kinds scattered in them. Both preferences give the same counts.
