@@ -146,8 +146,8 @@ The time depends on how the holes lie, and has no promised limit. These are only
 - Outlines of scattered holes with 100,000 corners took about a second or less, and many shapes with a
   million corners took from 1 to 20 seconds.
 - The slowest case known at a million corners has 250,000 holes scattered over one diagonal half of a
-  square. It took from 27 to 39 seconds, and from 30 to 49 with `--prefer vertical`. REVIEWS.md has a
-  script that writes it.
+  square. It took from 27 to 39 seconds, and from 30 to 49 with `--prefer vertical`. The script
+  examples/slowest.sh writes it.
 - Tile maps of 1,000 by 1,000, with 1 to 93 kinds, took up to 6 seconds and 400 MB. A 64 by 64 window
   of one took about a fiftieth of a second or less.
 
