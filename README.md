@@ -1,34 +1,25 @@
 # Fewest Rectangles Partition
 
-Divides a right-angled shape with holes into the fewest possible rectangles, and prints the counts
-behind that minimum. Build it with `stet build -o rectangles`.
+This command divides a right-angled shape, which may have holes, into the fewest possible rectangles.
+It's for collision maps and panel lists, where each rectangle is one more box for a game to test or one
+more panel to cut. You give it the shape as [outlines](#outlines) or as a [tile map](#tile-maps). It
+prints the rectangles, and then the counts that show why fewer won't do. It checks every answer before
+printing it, and those checks are [proved](#how-far-you-can-trust-it).
 
-    ./rectangles [--prefer horizontal|vertical] [--cuts] [FILE]
-    ./rectangles --tiles [--solid CHARS] [--tile-size W,H] [--window X,Y,W,H] [--prefer …] [--cuts] [FILE]
-
-It reads outlines, or a [tile map](#tile-maps), from FILE or standard input. An option that takes a value
-may only be given once, even with the same value. `--cuts` and `--tiles` may be repeated.
-
-## Outlines
-Each line is one closed outline, as its points in order, going either way round. `#` begins a comment.
-Coordinates are whole numbers, so for fractions use a smaller unit: 2.5 cm is 25 mm. An outline inside
-another is a hole, and one inside a hole is an island. Outlines may not touch themselves or each other.
-
-Lines end with LF or CR LF. One that has text on both sides of a CR, U+2028, U+2029, U+0085, a vertical
-tab or a form feed is refused, even in a comment, since it may look like two lines.
+## A first run
+Build it with `stet build -o rectangles`, and give it a file. In this one, each line lists the corners
+of an outline.
 
     $ cat examples/panel.txt
     # A panel with a notch in one corner, and a window.
     0,0 8,0 8,4 6,4 6,6 0,6
     2,2 6,2 6,3 4,3 4,4 2,4
-    $ ./rectangles --cuts examples/panel.txt
+    $ ./rectangles examples/panel.txt
     rectangle 0,0 8,2
     rectangle 0,2 2,4
     rectangle 6,2 8,3
     rectangle 4,3 8,4
     rectangle 0,4 6,6
-
-    cut 4,4 6,4 instead of 6,3 6,4
 
     pieces: 1
     holes: 1
@@ -39,13 +30,38 @@ tab or a form feed is refused, even in a comment, since it may look like two lin
     single cuts: 4
     minimum: 5 = 1 piece + 1 joining cut + 4 single cuts - 1 hole
 
-A rectangle is given by its lowest and highest corners. Every inward corner needs a cut, and a
-*joining cut* serves two of them. Joining cuts that meet are matched in pairs. Only one of a pair can
-be made, so nobody can make more than the number found less the number of pairs, and that many are
-made. Each corner that's left gets a *single cut*.
+So this panel takes five rectangles. Each is given by two corners: the one with the smallest x and y,
+and then the one with the largest.
+
+The counts are the evidence. Every inward corner needs a cut, and a *joining cut* serves two of them.
+Joining cuts that meet are matched in pairs. Only one of a pair can be made, so nobody can make more
+than the number found less the number of pairs, and that many are made. Each corner that's left gets a
+*single cut*.
+
+## Options
+    ./rectangles [--prefer horizontal|vertical] [--cuts] [FILE]
+    ./rectangles --tiles [--solid CHARS] [--tile-size W,H] [--window X,Y,W,H] [--prefer …] [--cuts] [FILE]
+
+The program reads FILE, or standard input if FILE is `-` or left out.
 
 - `--prefer` says which way to cut wherever that costs no rectangle. The default is horizontal.
 - `--cuts` also lists each joining cut that's made, and the cut that it's matched with, if any.
+  For the panel above, it adds `cut 4,4 6,4 instead of 6,3 6,4`.
+- `--tiles` reads a map in place of outlines. It and the other three options are described under
+  [Tile maps](#tile-maps).
+
+An option that takes a value may only be given once, even with the same value. `--cuts` and `--tiles`
+may be repeated.
+
+## Outlines
+Each line is one closed outline, as its points in order, going either way round. Every edge has to be
+horizontal or vertical. Coordinates are whole numbers, so for fractions use a smaller unit: 2.5 cm is
+25 mm. An outline inside another is a hole, and one inside a hole is an island. Outlines may not touch
+themselves or each other.
+
+A `#` begins a comment, and lines end with LF or CR LF. A line that has text on both sides of a CR,
+U+2028, U+2029, U+0085, a vertical tab or a form feed is refused, even in a comment, since it may look
+like two lines.
 
 ## Tile maps
 With `--tiles`, each line is a row and each character a tile. `.` and space are empty, and every other
@@ -136,7 +152,7 @@ A window may reach past the map's edge. One with no tiles to cover is refused, a
 anywhere in the map.
 
 ## Exit codes and speed
-It exits with 1 if the input is refused, 2 for a wrong option or a file that can't be read, and 3 if
+The program exits with 1 if the input is refused, 2 for a wrong option or a file that can't be read, and 3 if
 the report or the help can't be written. A closed pipe, as with `| head`, ends it quietly with 141.
 
 Where a message quotes your input or an unknown option, each byte outside printable ASCII is shown as
@@ -152,14 +168,17 @@ The time depends on how the holes lie, and has no promised limit. These are only
   of one took about a fiftieth of a second or less.
 
 ## How far you can trust it
-The proofs follow a run from the bytes that it reads to the text that it prints. Reading your options,
-and passing them on to the proved code, is only tested. The main claims are on `run` in src/main.stet.
+If the program prints an answer, its rectangles cover your shape exactly, never overlap, and are as
+few as possible. The program checks that on every run, and the checks are proved to be enough. That it
+always finds an answer, and that it follows your options, is only tested.
 
-Some rules below hold by proof alone. Others hold because the program checks its own work, and would
-stop with an internal error (code 101) rather than print an answer that fails a check. That this never
-happens is only tested.
+The rules below are of three kinds. A *proved* rule holds for every input. A rule that's *checked on
+every run* holds because the program would stop with an internal error (code 101) rather than print an
+answer that breaks it. A rule that's *only tested* has held for the inputs that were tried.
 
-**Proved,** for every run that ends without an internal error:
+### Proved
+The proofs follow a run from the bytes that it reads to the text that it prints, and the main claims are
+on `run` in src/main.stet. These rules hold for every run that ends without an internal error:
 - Unless it was asked for help, a run that exits with 0 has printed its whole report, and nothing else.
   The report gives each rectangle, cut and count under the right label, with every point multiplied by
   the tile size.
@@ -185,8 +204,9 @@ For tile maps, where with `--window` only the tiles in the window count:
 A map's counts of pieces and holes aren't proved. Their difference is checked on every run, and each
 count by itself is only tested.
 
-**Checked on every run,** before anything is printed. It's proved that an answer which passes the
-checks keeps these rules:
+### Checked on every run
+The checks are made before anything is printed. It's proved that an answer which passes them keeps these
+rules:
 - The rectangles cover all of the shape and nothing else, and never overlap. In a map, the shape is
   the tiles of one kind, or those that `--solid` lists, just as they're written. With `--window`, it's
   those of them that are in the window.
@@ -199,29 +219,32 @@ checks keeps these rules:
 - The outlines that the program traces from a map go round just its tiles. The proofs of the counts rely
   on this, and on two smaller checks of the outlines.
 
-**Only tested.** Most of this is compared with an exhaustive search, on every 4 by 4 map of tiles
-and on random maps of up to 9 by 14. Each map is tried on unit tiles, and stretched to uneven,
+### Only tested
+The tests in src/comparison.tests compare most of this with an exhaustive search, on every 4 by 4 map of
+tiles and on random maps of up to 9 by 14. Each map is tried on unit tiles, and stretched to uneven,
 negative and 64-bit coordinates, with none, some or all of the points along its sides. Each is also
-given as a tile map, as are those whose tiles meet at a corner.
-- That every run ends, and that no check fails. Nothing is proved about how the matching and the cuts
-  are worked out, or about time and memory.
-- That the rectangles are split along the cuts that are listed as made, and that the preference is
-  followed. The count of single cuts is just the inward corners that those cuts leave.
-- That the pieces and holes are the connected regions that you'd see.
-- That a tile map gets the very same rectangles and cuts as its outlines would.
-- That a window gets the very same answer as a map that's empty outside it, and that one which holds the
+given as a tile map, as are those whose tiles meet at a corner. The tests in src/command/ run the whole
+command, and the scripts in test/ try the built program on large inputs.
+- Every run ends, and no check fails. Nothing is proved about how the matching and the cuts are worked
+  out, or about time and memory.
+- The rectangles are split along the cuts that are listed as made, and the preference is followed.
+  The count of single cuts is just the inward corners that those cuts leave.
+- The pieces and holes are the connected regions that you'd see.
+- A tile map gets the very same rectangles and cuts as its outlines would.
+- A window gets the very same answer as a map that's empty outside it, and one that holds the
   whole map changes nothing. These are tried on random maps and on examples, not by the search.
-- The order of the lines, how a refusal is reported and what it quotes, the options and the help, and
-  reading the file.
+- The options are read and passed on to the proved code as you gave them, and the right file is read.
+- The order of the lines, the help, and the wording and quotes of a refusal are as they should be.
 
+### What the proofs rely on
 The proofs rely on Stet's standard library, and on these definitions, which are short enough to read:
 
 | What | Where |
 |-|-|
-| An input's lines, points and tiles | src/syntax.stet, and `are_drawn` in src/outlines.stet |
+| An input's lines, hidden line breaks, points and rows | src/syntax.stet, and `are_drawn` in src/outlines.stet |
 | A window, and staying within it | `is_in_view` and `stay_within` in src/windows.stet |
 | The tiles in view | src/views.stet |
-| Edges, cuts and rectangles | src/geometry.stet |
+| Points and their order, edges, cuts and rectangles | src/geometry.stet |
 | Touching, and a reason to refuse | `visits` and `has_fault` in src/shape.stet, and `is_refused` in src/answers.stet |
 | The inside, inward corners and joining cuts | src/region.stet |
 | A right answer | `is_right` in src/partition.stet, and the definitions that it names |
