@@ -11,6 +11,7 @@ pub fn inward_corners(ledges: [Ledge], shape: ProofOnly<Shape>) -> List<Point> {
 
   var corners = List<Point>()
   for at, ledge in ledges {
+    // The list has just the inward corners of the ledges so far, once each.
     invariant are_behind(corners, ledges, at)
     invariant every corner in corners { is_inward(shape, corner) }
     invariant every done in ledges[..at] {

@@ -66,7 +66,7 @@ pub fn read_outlines(input: [u8]) -> List<Outline> {
   for text in split_lines(input) {
     invariant 0 <= line <= lines.size and _rest.remaining() == lines[line..]
     invariant every earlier in lines[..line] { is_valid(earlier) }
-    invariant are_drawn(outlines, lines[..line])
+    invariant are_drawn(outlines, lines[..line])  // This is the claim, for the lines read so far.
 
     line += 1
     if read_line(text, line) is some(outline) { outlines.push(outline) }

@@ -128,6 +128,4 @@ proof fn both_directions(shape: Shape, turned: Shape, rows: [Cut], columns: [Cut
   } by {
     region.joining_transposed(shape, turned, cut)
   }
-
-  prove verticals.all_distinct(cut => cut)
 }
